@@ -1,0 +1,69 @@
+// Rebuilds a configuration from the copies that neighbours offer, by a vote on each field.
+import ./records { Record }
+
+pub data Backup { holder: Text, record: Record }
+
+pub data Rebuild {
+  sources: List<Backup>,  // the copies of the newest version, which are the ones that vote
+  outdated: List<Backup>,
+  fields: Map<Text, Text>,
+  undecided: List<Text>,
+}
+
+pub spec fn is_newest(backup: Backup, offered: [Backup]) -> Bool {
+  every other in offered { other.record.version <= backup.record.version }
+}
+
+pub spec fn has_majority(voters: [Backup], field: Text, value: Text) -> Bool {
+  2 * voters.count(voter => voter.record.fields.get(field) == value) > voters.size
+}
+
+// A copy that lacks the field votes for no value, but still counts toward the total.
+fn majority(voters: [Backup], field: Text) -> Text? {
+  claim if result is some(value) { has_majority(voters, field, value) }
+  claim every value: Text {
+    if has_majority(voters, field, value) { result == value }
+  }
+
+  for candidate in voters {
+    value = candidate.record.fields.get(field) else continue
+    votes = voters.count(voter => voter.record.fields.get(field) == value)
+    if 2 * votes > voters.size { return value }
+  }
+
+  none
+}
+
+pub fn rebuild(field_names: [Text], offered: [Backup]) -> Rebuild {
+  // Every copy of the newest version votes, once, and no other copy does.
+  claim identical(result.sources, offered.filter(backup => is_newest(backup, offered)))
+
+  // A field has a value exactly when a strict majority holds that value.
+  claim every field, value in result.fields { has_majority(result.sources, field, value) }
+  claim every field in field_names {
+    every value: Text {
+      if has_majority(result.sources, field, value) { result.fields.get(field) == value }
+    }
+  }
+
+  claim every field in field_names { result.undecided.has(field) == not result.fields.has(field) }
+
+  // Nothing is made up or brought back: each value is in a copy that no offered copy is newer than.
+  claim every field, value in result.fields {
+    any backup in offered {
+      is_newest(backup, offered) and backup.record.fields.get(field) == value
+    }
+  }
+
+  newest = offered.map(backup => backup.record.version).max()
+  sources = offered.filter(backup => backup.record.version == newest)
+  outdated = offered.filter(backup => backup.record.version != newest)
+
+  var fields = Map<Text, Text>()
+  for field in field_names {
+    if majority(sources, field) is some(value) { fields[field] = value }
+  }
+
+  undecided = field_names.filter(field => not fields.has(field))
+  Rebuild { sources, outdated, fields, undecided }
+}
