@@ -7,6 +7,7 @@ import bytes { Bytes }
 pub data Version { generation: Int, revision: Int }
 
 pub Version is Ordered
+pub Version is Bytes
 
 pub Version is Shown {
   fn text(self) -> Text { "{@generation}.{@revision}" }

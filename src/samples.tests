@@ -1,5 +1,7 @@
 // Helpers that several modules' tests share.
+import error
 import ./records { Record, Version }
+import ./storage { Entry, Flash }
 
 pub fn version(generation: Int, revision: Int) -> Version { Version { generation, revision } }
 
@@ -12,4 +14,16 @@ pub fn record(generation: Int, revision: Int, fields: Str) -> Record {
   }
 
   Record { version: version(generation, revision), fields: values }
+}
+
+// A flash memory that lists what's written to it, and fails every write while `is_broken` is set.
+pub data FakeFlash { entries: List<Entry> = [], is_broken: Bool = false }
+
+pub FakeFlash is Flash {
+  fn write(edit self, entry: Entry) {
+    if @is_broken { fail error.other("the flash is broken") }
+    @entries.push(entry)
+  }
+
+  fn compact(self, _held: Map<Text, Record>) {}
 }

@@ -1,0 +1,54 @@
+import sim
+import system { FakeDisk, FakeLog }
+import ./samples { record }
+
+with Fs, Disk, FileInfo, FileControl = FakeDisk.new(), Log = FakeLog.new()
+
+// These are large enough that a few of them fill the log to its next checkpoint.
+fn large_record(revision: Int) -> Record { record(1, revision, "map={"{revision}".repeat(6000)}") }
+
+// Keeps revisions 1 to 6 for two owners in turn. Notes each one in `kept` once `keep` has returned.
+fn keep_revisions(edit kept: Map<Text, Int>) {
+  (opened, recovered) = open("body")
+  var log = opened, store = recovered
+  with Flash = edit log {
+    for revision in 1..=6 {
+      owner = if revision == 1 { "brakes" } else { "engine" }
+      store.keep(Entry { owner, record: large_record(revision) })
+      kept[owner] = revision
+    }
+  }
+}
+
+fn expect_recovered(kept: Map<Text, Int>) {
+  (_, store) = open("body")
+  for owner, revision in kept { expect store.held[owner].version.revision >= revision }
+  for _, held in store.held { expect held == large_record(held.version.revision) }
+}
+
+test "a checkpoint keeps each owner's latest record" {
+  var kept = Map<Text, Int>()
+  keep_revisions(edit kept)
+  (_, store) = open("body")
+  expect store.held == Map.of_pairs([("brakes", large_record(1)), ("engine", large_record(6))])
+  expect Fs.files.values().sum(contents => contents.size) < 6 * 6000
+}
+
+test "what was kept survives a power cut at any change to the disk" {
+  changes_before_cut = each(0..=64)
+  Disk.power_loss_after = changes_before_cut
+  Disk.garbles_torn_writes = true
+  var kept = Map<Text, Int>()
+  keep_revisions(edit kept) catch _ {}
+  if changes_before_cut == 64 { expect Disk.changes_tried < 64 }  // So every change was tried.
+
+  Disk.restart(each(0..4))
+  expect_recovered(kept)
+}
+
+test "what was kept survives a failing disk, and then a power cut" {
+  var kept = Map<Text, Int>()
+  simulate(() => keep_revisions(edit kept) catch _ {})
+  Disk.restart(Sim.below(9))
+  expect_recovered(kept)
+}

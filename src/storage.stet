@@ -1,0 +1,68 @@
+// The records that one module holds. They're saved in its flash memory before they're held.
+import bytes { Bytes }
+import error
+import ./records { Record, Version, merge }
+
+pub data Entry { owner: Text, record: Record }
+
+pub Entry is Bytes
+
+pub port Flash {
+  // Once this returns, the entry survives a power cycle. If it fails, the entry may or may not.
+  write(entry: Entry) keeps fails error.Error
+
+  // Lets the flash replace all that has been written with `held`, to save space.
+  compact(held: Map<Text, Record>) keeps
+}
+
+// `held` has a record for each owner: the module's own, and its copies of its neighbours'.
+pub type Store { pub readonly held: Map<Text, Record> }
+
+pub spec fn Store.has_at_least(self, owner: Text, version: Version) -> Bool {
+  @held.get(owner) is some(record) and record.version >= version
+}
+
+pub spec fn Store.is_not_behind(self, earlier: Store) -> Bool {
+  every owner, record in earlier.held { @has_at_least(owner, record.version) }
+}
+
+fn adopt(edit held: Map<Text, Record>, entry: Entry) { held[entry.owner] = merged(held, entry) }
+
+fn merged(held: Map<Text, Record>, entry: Entry) -> Record {
+  if held.get(entry.owner) is some(record) { merge(record, entry.record) } else { entry.record }
+}
+
+// Makes the store that a module starts with, from the entries in its flash.
+pub fn Store.recover(entries: [Entry]) -> Store {
+  claim every entry in entries { result.has_at_least(entry.owner, entry.record.version) }
+
+  var held = Map<Text, Record>()
+  for done, entry in entries {
+    invariant every earlier in entries[..done] {
+      held.get(earlier.owner) is some(record) and record.version >= earlier.record.version
+    }
+
+    adopt(edit held, entry)
+  }
+
+  Store { held }
+}
+
+// Saves and holds the entry's record, unless a newer one is held already.
+pub fn Store.keep(edit self, entry: Entry) {
+  claim @is_not_behind(old self)
+  claim if succeeds { @has_at_least(entry.owner, entry.record.version) }
+
+  // Whatever is held was either held before, or has been written to flash, whole.
+  claim every owner, record in @held {
+    (old @held).get(owner) == record
+      or (owner == entry.owner and record == entry.record and Flash.write(entry) returned _)
+  }
+
+  claim every Flash.compact(saved) returned _ { identical(saved, @held) }
+
+  if @held.get(entry.owner) == merged(@held, entry) { return }
+  Flash.write(entry)
+  adopt(edit @held, entry)
+  Flash.compact(@held)
+}
