@@ -2,18 +2,25 @@
 // delivers its messages, and sends whatever `unanswered` returns, again and again.
 import ./records { Record, Version }
 import ./storage { Entry, Store }
+import ./voting { Backup, Rebuild }
 
 // What a module is told when it's fitted, and so knows even while it's blank.
 pub data Part {
   name: Text,
   generation: Int,  // higher than that of every earlier part with this name
   field_names: List<Text>,
-  neighbours: List<Text>,
+  neighbours: Set<Text>,
 }
 
 pub type Body =
-  | update(Record)  // the sender's own record
-  | ack(Version)    // the version of the receiver's record that the sender has stored
+  | update(Record)            // the sender's own record
+  | ack(Version)              // the version of the receiver's record that the sender has stored
+  | request(generation: Int)  // the sender's generation
+  | offer(Offer)
+
+// The answer to a request. It repeats the request's generation, so that a part can tell it from a
+// late answer to its predecessor, which may be out of date.
+pub data Offer { generation: Int, backup: Record?, own_record: Record? }
 
 pub data Message { from: Text, to: Text, body: Body }
 
@@ -21,7 +28,8 @@ pub data Message { from: Text, to: Text, body: Body }
 pub type Node {
   pub readonly part: Part,
   pub readonly store: Store,
-  acks: Map<Text, Version> = Map(),  // by neighbour
+  acks: Map<Text, Version> = Map(),    // by neighbour
+  offers: Map<Text, Record?> = Map(),  // by neighbour, and none if it has no copy
 }
 
 pub fn Node.start(take part: Part, take store: Store) -> Node {
@@ -51,14 +59,30 @@ pub fn Node.receive(edit self, message: Message) -> Body? {
   // Only a version that's stored is acknowledged.
   claim if succeeds and result is some(:ack(version)) { @store.has_at_least(message.from, version) }
 
-  // A neighbour's update is acknowledged once it's stored.
-  claim if succeeds and message.body is :update(record) and @part.neighbours.has(message.from) {
-    result is some(:ack(version)) and version >= record.version
+  // A neighbour's update is acknowledged, once this module has its first copy of that neighbour.
+  claim if succeeds and message.body is :update(record) {
+    if @part.neighbours.has(message.from) and (old @store).held.has(message.from) {
+      result is some(:ack(version)) and version >= record.version
+    }
   }
 
   if not @part.neighbours.has(message.from) { return none }
   match message.body {
+    // A first copy has to come from an offer, which is known to have been made since this part was
+    // fitted. An update may be older than what its predecessor acknowledged.
+    :update(_) if not @store.held.has(message.from) => :request(@part.generation)
     :update(record) => @store_copy(message.from, record)
+    :request(generation) =>
+      :offer(Offer { generation, backup: @store.held.get(message.from), own_record: @own_record() })
+    :offer(offer) => {
+      if offer.generation != @part.generation { return none }
+
+      // The neighbour may think that its record is backed up here already, and never send it again.
+      // So it's stored before the offer counts.
+      reply = offer.own_record.map(record => @store_copy(message.from, record))
+      @offers[message.from] = offer.backup
+      reply
+    }
     :ack(version) => {
       // A late acknowledgment mustn't replace that of the current version.
       if @own_record()?.version == version { @acks[message.from] = version }
@@ -72,12 +96,48 @@ fn Node.store_copy(edit self, owner: Text, record: Record) -> Body {
   :ack(@store.held[owner].version)
 }
 
+// Rebuilds a blank module's configuration if every neighbour has answered. The outcome is issued as
+// a new version, which replaces the neighbours' copies, including any damaged ones.
+pub fn Node.rebuild_if_ready(edit self) -> Rebuild? {
+  claim @store.is_not_behind(old @store)
+  claim if succeeds {
+    (result is not none)
+      == (not (old @store).held.has(@part.name)
+        and every neighbour in @part.neighbours { @offers.has(neighbour) })
+  }
+
+  // The vote is on the copies that were offered, and the module adopts just what it decides.
+  claim if succeeds and result is some(rebuild) {
+    identical(rebuild, voting.rebuild(@part.field_names, @offered_copies()))
+      and @store.held.get(@part.name) is some(record)
+      and record.fields == rebuild.fields
+  }
+
+  if @own_record() is not none or not @silent_neighbours().is_empty() { return none }
+  rebuild = voting.rebuild(@part.field_names, @offered_copies())
+  version = Version { generation: @part.generation, revision: 1 }
+  @store.keep(Entry { owner: @part.name, record: Record { version, fields: rebuild.fields } })
+  rebuild
+}
+
+fn Node.offered_copies(self) -> List<Backup> {
+  @part.neighbours.filter_map(holder => Backup { holder, record: try try @offers.get(holder) })
+}
+
+// Returns the neighbours that a blank module is still waiting for.
+pub fn Node.silent_neighbours(self) -> Set<Text> {
+  @part.neighbours.filter(neighbour => not @offers.has(neighbour))
+}
+
 // Returns the messages that still need an answer.
 pub fn Node.unanswered(self) -> List<Message> {
   claim every message in result { message.body is not :ack(_) }
 
-  record = @own_record() else return []
+  from = @part.name
+  record = @own_record() else return @silent_neighbours()
+    .map(to => Message { from, to, body: :request(@part.generation) })
+
   @part.neighbours
     .filter(neighbour => @acks.get(neighbour) != record.version)
-    .map(to => Message { from: @part.name, to, body: :update(record) })
+    .map(to => Message { from, to, body: :update(record) })
 }

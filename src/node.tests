@@ -8,7 +8,7 @@ fn engine_part(generation: Int) -> Part {
     name: "engine",
     generation,
     field_names: ["variant", "trim"],
-    neighbours: ["body", "dash"],
+    neighbours: Set.of(["body", "dash"]),
   }
 }
 
@@ -21,6 +21,12 @@ fn factory_engine() -> Node {
       Entry { owner: "body", record: record(1, 1, "doors=2") },
     ]),
   )
+}
+
+fn blank_engine() -> Node { Node.start(engine_part(2), Store.recover([])) }
+
+fn offer(backup: Record?, own_record: Record? = none, generation: Int = 2) -> Body {
+  :offer(Offer { generation, backup, own_record })
 }
 
 fn Node.hear(edit self, from: Str, body: Body) -> Body? {
@@ -67,6 +73,65 @@ test "a change is sent to each neighbour until it acknowledges that version" {
 }
 
 test "a blank module refuses a change" {
-  var engine = Node.start(engine_part(2), Store.recover([]))
+  var engine = blank_engine()
   expect engine.change(Map.of_pairs([("trim", "2")])) is none
+}
+
+test "a request is answered with the asker's copy and the module's own record" {
+  var engine = factory_engine(), blank = blank_engine()
+  expect engine.hear("body", :request(7))
+    == offer(record(1, 1, "doors=2"), record(1, 1, "variant=EU trim=1"), generation: 7)
+  expect blank.hear("body", :request(7)) == offer(none, generation: 7)
+}
+
+test "a blank module rebuilds once, when its last neighbour has answered" {
+  var engine = blank_engine()
+  expect engine.unanswered().map(message => message.body) == [:request(2), :request(2)]
+
+  for _ in 0..2 {
+    _ = engine.hear("body", offer(record(1, 1, "variant=EU trim=1")))
+  }
+
+  expect engine.rebuild_if_ready() is none
+  expect engine.awaited() == "dash"
+
+  _ = engine.hear("dash", offer(record(1, 2, "variant=EU trim=2")))
+  expect engine.rebuild_if_ready() is some(rebuild) and rebuild.sources.size == 1
+  expect engine.own_record() == record(2, 1, "variant=EU trim=2")
+  expect engine.awaited() == "body dash"
+  expect engine.rebuild_if_ready() is none
+}
+
+test "a repeated offer doesn't get a second vote" {
+  var engine = blank_engine()
+  for _ in 0..3 {
+    _ = engine.hear("body", offer(record(1, 1, "variant=EU trim=1")))
+  }
+
+  _ = engine.hear("dash", offer(record(1, 1, "variant=EU trim=9")))
+  expect engine.rebuild_if_ready()?.undecided == ["trim"]
+  expect engine.own_record() == record(2, 1, "variant=EU")
+}
+
+test "if no neighbour has a copy, every field is undecided" {
+  var engine = blank_engine()
+  for neighbour in ["body", "dash"] { _ = engine.hear(neighbour, offer(none)) }
+  expect engine.rebuild_if_ready()?.undecided == ["variant", "trim"]
+}
+
+test "an offer to an earlier part is ignored" {
+  var engine = blank_engine()
+  late = offer(record(1, 1, "trim=1"), record(1, 1, "doors=2"), generation: 1)
+  expect engine.hear("body", late) is none
+  expect engine.awaited() == "body dash"
+  expect Flash.entries.is_empty()
+}
+
+test "a first copy of a neighbour comes from its offer, and not from an update" {
+  var engine = blank_engine()
+  expect engine.hear("body", :update(record(1, 1, "doors=2"))) == :request(2)
+  expect Flash.entries.is_empty()
+
+  expect engine.hear("body", offer(none, record(1, 3, "doors=5"))) == :ack(version(1, 3))
+  expect Flash.entries == [Entry { owner: "body", record: record(1, 3, "doors=5") }]
 }
