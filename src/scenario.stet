@@ -1,0 +1,131 @@
+// A scenario describes a vehicle's modules and what happens to them. README.md gives its format.
+import system
+
+// A module as it leaves the factory.
+pub data Design { fields: Map<Text, Text>, neighbours: Set<Text> = Set() }
+
+pub type Action = set(values: Map<Text, Text>) | power_off | power_on | replace
+
+// `time` is in milliseconds.
+pub data Event { time: Int, name: Text, action: Action }
+
+// The events are in the order that they were written in, whatever their times.
+pub data Scenario { modules: Map<Text, Design> = Map(), events: List<Event> = [] }
+
+// `line` is none if the problem is with the scenario as a whole.
+pub data Invalid { line: Int?, problem: Text }
+
+pub Invalid is Shown {
+  fn text(self) -> LogLine {
+    problem = system.unquoted_line(@problem)
+    if @line is some(number) { "line {number}: {problem}" } else { problem }
+  }
+}
+
+data BadLine { problem: Text }
+
+pub fn parse(text: Str) -> Scenario {
+  var scenario = Scenario {}
+  for index, line in text.lines() {
+    scenario.add_line(line.cut('#').0.words().list()) catch e {
+      fail Invalid { line: index + 1, problem: e.problem }
+    }
+  }
+
+  if scenario.modules.is_empty() { fail Invalid { line: none, problem: "there are no modules" } }
+  for name, design in scenario.modules {
+    if design.neighbours.is_empty() {
+      fail Invalid {
+        line: none,
+        problem: "{name} isn't linked to any module that could back it up",
+      }
+    }
+  }
+
+  scenario
+}
+
+fn Scenario.add_line(edit self, words: [Str]) {
+  // Names and values are printed in the report.
+  if words.any(word => word.chars.any(c => c.is_unsafe_to_print())) {
+    fail BadLine { problem: "there's a control character" }
+  }
+
+  match words {
+    [] => {}
+    ["module", name, _, ..] => {
+      if name.has('=') {
+        fail BadLine { problem: "a module's name can't have = in it" }
+      }
+
+      if @modules.has(name) { fail BadLine { problem: "there's already a module {name}" } }
+      @modules[name] = Design { fields: parse_values(words[2..]) }
+    }
+    ["link", name, _, ..] => for other in words[2..] { @link(name, other) }
+    ["at", time, verb, name, ..] => {
+      action = parse_action(@design(name), verb, words[4..])
+      @events.push(Event { time: parse_time(time), name, action })
+    }
+    ["module", ..] => fail BadLine { problem: "expected module NAME FIELD=VALUE..." }
+    ["link", ..] => fail BadLine { problem: "expected link NAME NEIGHBOUR..." }
+    ["at", ..] => fail BadLine { problem: "expected at TIME ACTION NAME" }
+    else => fail BadLine { problem: "expected module, link or at" }
+  }
+}
+
+fn Scenario.design(self, name: Str) -> read Design {
+  @modules.get(name) else fail BadLine { problem: "no module {name} has been declared" }
+}
+
+fn Scenario.link(edit self, name: Str, other: Str) {
+  _ = @design(name)
+  _ = @design(other)
+  if name == other {
+    fail BadLine { problem: "{name} can't be its own neighbour" }
+  }
+
+  @modules[name].neighbours.add(other)
+  @modules[other].neighbours.add(name)
+}
+
+fn parse_time(word: Str) -> u32 {
+  if word.to_int() is some(number) and u32.of(number) is some(time) { return time }
+  fail BadLine { problem: "the time has to be from 0 to 4294967295 milliseconds" }
+}
+
+fn parse_action(design: Design, verb: Str, details: [Str]) -> Action {
+  match (verb, details) {
+    ("set", [_, ..]) => :set(design.parse_changes(details))
+    ("off", []) => :power_off
+    ("on", []) => :power_on
+    ("replace", []) => :replace
+    else => fail BadLine {
+      problem: "expected set NAME FIELD=VALUE..., off NAME, on NAME or replace NAME",
+    }
+  }
+}
+
+fn Design.parse_changes(self, words: [Str]) -> Map<Text, Text> {
+  values = parse_values(words)
+  for field, _ in values {
+    if not @fields.has(field) { fail BadLine { problem: "that module has no field {field}" } }
+  }
+
+  values
+}
+
+fn parse_values(words: [Str]) -> Map<Text, Text> {
+  var values = Map<Text, Text>()
+  for word in words {
+    (field, rest) = word.cut('=')
+    value = rest else ""
+    if field.is_empty() or value.is_empty() {
+      fail BadLine { problem: "expected FIELD=VALUE, but found {word}" }
+    }
+
+    if values.has(field) { fail BadLine { problem: "{field} is given twice" } }
+    values[field] = value
+  }
+
+  values
+}

@@ -1,0 +1,46 @@
+const two_modules = "module a x=1\nmodule b y=2 z=3\nlink a b\n"
+
+test "modules, links and events are read, and comments are skipped" {
+  scenario = parse(
+    two_modules
+      + "\n# faults\nlink b a\r\nat 9 set b z=4  # new\n  at 5\toff a\nat 6 on a\nat 7 replace b"
+  )
+  expect scenario.modules["a"]
+    == Design { fields: Map.of_pairs([("x", "1")]), neighbours: Set.of(["b"]) }
+  expect scenario.modules["b"].neighbours == Set.of(["a"])
+  expect scenario.events == [
+    Event { time: 9, name: "b", action: :set(Map.of_pairs([("z", "4")])) },
+    Event { time: 5, name: "a", action: :power_off },
+    Event { time: 6, name: "a", action: :power_on },
+    Event { time: 7, name: "b", action: :replace },
+  ]
+}
+
+fn problem_with(line: Str) -> Text {
+  _ = parse(two_modules + line) catch e { return "{e}" }
+  "none"
+}
+
+test problem_with {
+  "modul c"             => "line 4: expected module, link or at"
+  "module c"            => "line 4: expected module NAME FIELD=VALUE..."
+  "module x=1 y=2"      => "line 4: a module's name can't have = in it"
+  "module a x=1"        => "line 4: there's already a module a"
+  "module c x"          => "line 4: expected FIELD=VALUE, but found x"
+  "module c =1"         => "line 4: expected FIELD=VALUE, but found =1"
+  "module c x=1 x=2"    => "line 4: x is given twice"
+  "module c x=\u{1b}"   => "line 4: there's a control character"
+  "module c x=1"        => "c isn't linked to any module that could back it up"
+  "link a"              => "line 4: expected link NAME NEIGHBOUR..."
+  "link a a"            => "line 4: a can't be its own neighbour"
+  "link a c"            => "line 4: no module c has been declared"
+  "at 1 off"            => "line 4: expected at TIME ACTION NAME"
+  "at 1 off c"          => "line 4: no module c has been declared"
+  "at -1 off a"         => "line 4: the time has to be from 0 to 4294967295 milliseconds"
+  "at 4294967296 off a" => "line 4: the time has to be from 0 to 4294967295 milliseconds"
+  "at 4294967295 off a" => "none"
+  "at 1 set a y=1"      => "line 4: that module has no field y"
+}
+
+expect problem_with("at 1 set a").starts_with("line 4: expected set NAME")
+expect parse("# nothing") fails Invalid { line: none, .. }
