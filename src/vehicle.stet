@@ -1,0 +1,142 @@
+// Runs a scenario on simulated modules, a step at a time. Times are in milliseconds.
+import random
+import ./board { Board }
+import ./network { Conditions, Network }
+import ./node { Message, Part }
+import ./records { Record, Version }
+import ./scenario { Action, Event, Scenario }
+import ./storage { Entry }
+import ./voting { Rebuild }
+
+const min_resend_interval = 10
+
+pub type Refusal = is_off | is_on | is_blank
+
+pub type Outcome =
+  | changed(Version)
+  | powered_off
+  | powered_on
+  | replaced
+  | rebuilt(Rebuild)
+  | refused(Action, Refusal)
+
+pub data Note { time: Int, name: Text, outcome: Outcome }
+
+pub type Vehicle {
+  pub readonly boards: Map<Text, Board>,
+  pub readonly network: Network,
+  pub readonly now: Int = 0,
+  pub readonly history: List<Note> = [],
+  upcoming: List<Event>,  // The next one is last.
+  next_resend: Int? = 0,
+}
+
+// Builds the vehicle as it leaves the factory, with every backup in place. The modules' flash
+// memories go in `folder`, which has to be empty.
+pub fn Vehicle.new(plan: Scenario, conditions: Conditions, seed: Int, folder: Path) -> Vehicle {
+  var boards = Map<Text, Board>()
+  for name, design in plan.modules {
+    part = Part {
+      name,
+      generation: 1,
+      field_names: design.fields.keys(),
+      neighbours: design.neighbours,
+    }
+
+    entries = (design.neighbours.keys() + [name]).map(owner => Entry {
+      owner,
+      record: Record {
+        version: Version { generation: 1, revision: 1 },
+        fields: plan.modules[owner].fields,
+      },
+    })
+
+    var fitted = Board.new(part, "{folder}/{boards.size}", entries)
+    fitted.power_on()
+    boards[name] = fitted
+  }
+
+  Vehicle {
+    boards,
+    network: Network.new(conditions, random.new(seed)),
+    upcoming: plan.events.sorted_by(event => event.time).reversed(),
+  }
+}
+
+// Does the next thing that's due. Returns false if nothing more will ever happen.
+pub fn Vehicle.step(edit self) -> Bool {
+  next_event = @upcoming.last()?.time
+  next_arrival = @network.next_arrival()
+  @now = [next_event, next_arrival, @next_resend].filter_map(time => time).min() else return false
+
+  if next_event == @now {
+    event = @upcoming.pop() else panic("an event is due")
+    outcome = @carry_out(event.name, event.action)
+    @note(event.name, outcome)
+  } else if next_arrival == @now {
+    @deliver(@network.deliver() else panic("a message is due"))
+  } else {
+    @resend()
+  }
+
+  true
+}
+
+fn Vehicle.carry_out(edit self, name: Text, action: Action) -> Outcome {
+  edit target = @boards[name]
+  match action {
+    :power_on if target.is_on() => :refused(action, :is_on)
+    :power_on => {
+      target.power_on()
+      :powered_on
+    }
+    :replace => {
+      target.replace()
+      target.power_on()
+      :replaced
+    }
+    _ if not target.is_on() => :refused(action, :is_off)
+    :power_off => {
+      target.power_off()
+      :powered_off
+    }
+    :set(values) => :changed(target.change(values) else return :refused(action, :is_blank))
+  }
+}
+
+// Whatever is worth noting may also give the module or its neighbours something to send.
+fn Vehicle.note(edit self, name: Text, take outcome: Outcome) {
+  @history.push(Note { time: @now, name, outcome })
+  _ = @send_unanswered(name)
+  if @next_resend is none { @schedule_resend() }
+}
+
+fn Vehicle.deliver(edit self, message: Message) {
+  reaction = @boards[message.to].receive(message)
+  if reaction.reply is some(body) {
+    @network.send(@now, Message { from: message.to, to: message.from, body })
+  }
+
+  if reaction.rebuild is some(rebuild) { @note(message.to, :rebuilt(rebuild)) }
+}
+
+// The timer stops once there's nothing to send, which is how a run comes to an end.
+fn Vehicle.resend(edit self) {
+  @next_resend = none
+  for name in @boards.keys() {
+    if @send_unanswered(name) { @schedule_resend() }
+  }
+}
+
+fn Vehicle.schedule_resend(edit self) {
+  @next_resend = @now + max(Int(@network.conditions.max_delay), min_resend_interval)
+}
+
+// Returns whether anything was sent. Messages to a module that's off are left out, since it would
+// never hear them, and one that stayed off would keep the run going forever.
+fn Vehicle.send_unanswered(edit self, name: Text) -> Bool {
+  sender = @boards[name].node() else return false
+  messages = sender.unanswered().filter(message => @boards[message.to].is_on())
+  for message in messages { @network.send(@now, message) }
+  not messages.is_empty()
+}
