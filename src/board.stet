@@ -3,7 +3,7 @@ import io
 import system
 import ./flash_log { FlashLog }
 import ./node { Body, Message, Node, Part }
-import ./records { Version }
+import ./records { Record, Version }
 import ./storage { Entry, Flash }
 import ./voting { Rebuild }
 
@@ -22,9 +22,11 @@ NoLog is Log {
 }
 
 fn program_flash(folder: Path, entries: [Entry]) {
-  (log, _) = with Log = NoLog {} { flash_log.open(folder) }
-  with Flash = take log {
-    for entry in entries { Flash.write(entry) }
+  with Log = NoLog {} {
+    (log, _) = flash_log.open(folder)
+    with Flash = take log {
+      for entry in entries { Flash.write(entry) }
+    }
   }
 }
 
@@ -36,6 +38,13 @@ pub fn Board.new(take part: Part, take folder: Path, entries: [Entry]) -> Board 
 
 // Returns none while the board is off.
 pub fn Board.node(self) -> read Node? { @running?.node }
+
+// Returns the module's own configuration, even if it's off, or none if it's blank.
+pub fn Board.own_record(self) -> Record? {
+  if @node() is some(running) { return running.own_record() }
+  (_, store) = flash_log.open(@folder)
+  store.held.get(@part.name)
+}
 
 pub fn Board.is_on(self) -> Bool { @running is not none }
 

@@ -12,6 +12,8 @@ pub data Part {
   neighbours: Set<Text>,
 }
 
+pub fn Part.first_version(self) -> Version { Version { generation: @generation, revision: 1 } }
+
 pub type Body =
   | update(Record)            // the sender's own record
   | ack(Version)              // the version of the receiver's record that the sender has stored
@@ -115,7 +117,7 @@ pub fn Node.rebuild_if_ready(edit self) -> Rebuild? {
 
   if @own_record() is not none or not @silent_neighbours().is_empty() { return none }
   rebuild = voting.rebuild(@part.field_names, @offered_copies())
-  version = Version { generation: @part.generation, revision: 1 }
+  version = @part.first_version()
   @store.keep(Entry { owner: @part.name, record: Record { version, fields: rebuild.fields } })
   rebuild
 }

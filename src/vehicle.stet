@@ -1,4 +1,5 @@
 // Runs a scenario on simulated modules, a step at a time. Times are in milliseconds.
+import logging
 import random
 import ./board { Board }
 import ./network { Conditions, Network }
@@ -17,7 +18,7 @@ pub type Outcome =
   | powered_off
   | powered_on
   | replaced
-  | rebuilt(Rebuild)
+  | rebuilt(Rebuild, issued_as: Version)
   | refused(Action, Refusal)
 
 pub data Note { time: Int, name: Text, outcome: Outcome }
@@ -117,7 +118,18 @@ fn Vehicle.deliver(edit self, message: Message) {
     @network.send(@now, Message { from: message.to, to: message.from, body })
   }
 
-  if reaction.rebuild is some(rebuild) { @note(message.to, :rebuilt(rebuild)) }
+  if reaction.rebuild is some(rebuild) {
+    log_rebuild(@now, message.to, rebuild)
+    @note(message.to, :rebuilt(rebuild, @boards[message.to].part.first_version()))
+  }
+}
+
+fn log_rebuild(time: Int, name: Str, rebuild: Rebuild) {
+  sources = rebuild.sources.map(backup => "{backup.holder}@{backup.record.version}").join(" ")
+  logging.info("rebuilt", [("module", "{name}"), ("at_ms", "{time}"), ("sources", "{sources}")])
+  for field in rebuild.undecided {
+    logging.warn("undecided", [("module", "{name}"), ("at_ms", "{time}"), ("field", "{field}")])
+  }
 }
 
 // The timer stops once there's nothing to send, which is how a run comes to an end.

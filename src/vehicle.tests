@@ -26,7 +26,7 @@ fn Vehicle.held(self, holder: Str, owner: Str) -> Record? {
 }
 
 fn Vehicle.rebuilds(self) -> List<Rebuild> {
-  @history.filter_map(note => if note.outcome is :rebuilt(rebuild) { rebuild } else { none })
+  @history.filter_map(note => if note.outcome is :rebuilt(rebuild, _) { rebuild } else { none })
 }
 
 test "a replaced module gets back its last change, and its copies of its neighbours" {
