@@ -1,16 +1,36 @@
 // One module's hardware: its power, its flash memory, and the node that runs while it's on.
+import error
 import io
 import system
 import ./flash_log { FlashLog }
 import ./node { Body, Message, Node, Part }
 import ./records { Record, Version }
+import ./scenario { CutPoint }
 import ./storage { Entry, Flash }
 import ./voting { Rebuild }
 
 pub type Board { pub readonly part: Part, folder: Path, running: Running? = none }
 
 // Powering off drops this, and so all that isn't in the folder.
-type Running { node: Node, flash: FlashLog }
+type Running { node: Node, flash: PoweredFlash }
+
+// A flash memory whose power can fail in the middle of an update. `cut` is set once it has.
+type PoweredFlash { log: FlashLog, planned_cut: CutPoint? = none, cut: CutPoint? = none }
+
+PoweredFlash is Flash {
+  fn write(edit self, entry: Entry) {
+    if @planned_cut == :before_write { @cut = :before_write }
+    if @cut is not none { fail error.other("the power has failed") }
+    with Flash = edit @log { Flash.write(entry) }
+    @cut = @planned_cut
+  }
+
+  fn compact(edit self, held: Map<Text, Record>) {
+    if @cut is none {
+      with Flash = edit @log { Flash.compact(held) }
+    }
+  }
+}
 
 // The log warns when it has to start empty, which is no news for a new part.
 data NoLog {}
@@ -50,8 +70,8 @@ pub fn Board.is_on(self) -> Bool { @running is not none }
 
 pub fn Board.power_on(edit self) {
   if @is_on() { return }
-  (flash, store) = flash_log.open(@folder)
-  @running = Running { node: Node.start(@part, store), flash }
+  (log, store) = flash_log.open(@folder)
+  @running = Running { node: Node.start(@part, store), flash: PoweredFlash { log } }
 }
 
 pub fn Board.power_off(edit self) { @running = none }
@@ -64,18 +84,47 @@ pub fn Board.replace(edit self) {
   program_flash(@folder, [])
 }
 
-// Returns the new version, or none if the board is off or blank.
-pub fn Board.change(edit self, values: Map<Text, Text>) -> Version? {
-  edit running = @running else return none
-  with Flash = edit running.flash { running.node.change(values) }
+// Makes the power fail at the next write, or with none, calls that off. The board has to be on.
+pub fn Board.plan_cut(edit self, point: CutPoint?) {
+  edit running = @running else panic("the board is on")
+  running.flash.planned_cut = point
 }
 
-pub data Reaction { reply: Body? = none, rebuild: Rebuild? = none }
+pub fn Board.has_planned_cut(self) -> Bool { @running?.flash.planned_cut is not none }
 
-pub fn Board.receive(edit self, message: Message) -> Reaction {
+// What came of an input. If the power failed meanwhile, this has just what reached the flash.
+pub data Reaction {
+  reply: Body? = none,
+  new_version: Version? = none,
+  rebuild: Rebuild? = none,
+  cut: CutPoint? = none,
+}
+
+pub type Input = change(values: Map<Text, Text>) | message(Message)
+
+// A board that's off does nothing.
+pub fn Board.react(edit self, input: Input) -> Reaction {
   edit running = @running else return Reaction {}
-  with Flash = edit running.flash {
-    reply = running.node.receive(message)
-    Reaction { reply, rebuild: running.node.rebuild_if_ready() }
+  var reaction = Reaction {}
+  with Flash = edit running.flash { run_node(edit running.node, input, edit reaction) } catch e {
+    if running.flash.cut is none { fail e }
+  }
+
+  if running.flash.cut is some(point) {
+    reaction.reply = none
+    reaction.cut = point
+    @power_off()
+  }
+
+  reaction
+}
+
+fn run_node(edit node: Node, input: Input, edit reaction: Reaction) {
+  match input {
+    :change(values) => reaction.new_version = node.change(values)
+    :message(message) => {
+      reaction.reply = node.receive(message)
+      reaction.rebuild = node.rebuild_if_ready()
+    }
   }
 }

@@ -34,6 +34,9 @@ fn describe_outcome(note: Note) -> Text {
   match note.outcome {
     :changed(version) => "changed to version {version}"
     :powered_off => "was powered off"
+    :lost_power(:before_write) => "lost power just before storing an update"
+    :lost_power(:after_write) => "lost power just after storing an update"
+    :cut_called_off => "kept its power, since it had no update to store"
     :powered_on => "was powered on"
     :replaced => "was replaced with a blank module"
     :rebuilt(rebuild, issued_as) => describe_rebuild(rebuild, issued_as)
@@ -42,10 +45,10 @@ fn describe_outcome(note: Note) -> Text {
 }
 
 table past_participle(action: Action) -> Str {
-  :set(_)    => "changed"
-  :power_off => "powered off"
-  :power_on  => "powered on"
-  :replace   => "replaced"
+  :set(_)                     => "changed"
+  :power_off or :cut_power(_) => "powered off"
+  :power_on                   => "powered on"
+  :replace                    => "replaced"
 }
 
 table reason(refusal: Refusal) -> Str {

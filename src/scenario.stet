@@ -4,7 +4,15 @@ import system
 // A module as it leaves the factory.
 pub data Design { fields: Map<Text, Text>, neighbours: Set<Text> = Set() }
 
-pub type Action = set(values: Map<Text, Text>) | power_off | power_on | replace
+// When the power fails during a write. Either way, the module never gets to send anything about it.
+pub type CutPoint = before_write | after_write
+
+pub type Action =
+  | set(values: Map<Text, Text>)
+  | power_off
+  | cut_power(CutPoint)  // at the module's next write
+  | power_on
+  | replace
 
 // `time` is in milliseconds.
 pub data Event { time: Int, name: Text, action: Action }
@@ -97,10 +105,12 @@ fn parse_action(design: Design, verb: Str, details: [Str]) -> Action {
   match (verb, details) {
     ("set", [_, ..]) => :set(design.parse_changes(details))
     ("off", []) => :power_off
+    ("off", ["before-write"]) => :cut_power(:before_write)
+    ("off", ["after-write"]) => :cut_power(:after_write)
     ("on", []) => :power_on
     ("replace", []) => :replace
     else => fail BadLine {
-      problem: "expected set NAME FIELD=VALUE..., off NAME, on NAME or replace NAME",
+      problem: "expected set NAME FIELD=VALUE..., off NAME [before-write|after-write], on NAME or replace NAME",
     }
   }
 }

@@ -1,11 +1,11 @@
 // Runs a scenario on simulated modules, a step at a time. Times are in milliseconds.
 import logging
 import random
-import ./board { Board }
+import ./board { Board, Input }
 import ./network { Conditions, Network }
 import ./node { Message, Part }
 import ./records { Record, Version }
-import ./scenario { Action, Event, Scenario }
+import ./scenario { Action, CutPoint, Event, Scenario }
 import ./storage { Entry }
 import ./voting { Rebuild }
 
@@ -16,6 +16,8 @@ pub type Refusal = is_off | is_on | is_blank
 pub type Outcome =
   | changed(Version)
   | powered_off
+  | lost_power(CutPoint)
+  | cut_called_off
   | powered_on
   | replaced
   | rebuilt(Rebuild, issued_as: Version)
@@ -72,10 +74,10 @@ pub fn Vehicle.step(edit self) -> Bool {
 
   if next_event == @now {
     event = @upcoming.pop() else panic("an event is due")
-    outcome = @carry_out(event.name, event.action)
-    @note(event.name, outcome)
+    @carry_out(event.name, event.action)
   } else if next_arrival == @now {
-    @deliver(@network.deliver() else panic("a message is due"))
+    message = @network.deliver() else panic("a message is due")
+    @feed(message.to, :message(message))
   } else {
     @resend()
   }
@@ -83,25 +85,40 @@ pub fn Vehicle.step(edit self) -> Bool {
   true
 }
 
-fn Vehicle.carry_out(edit self, name: Text, action: Action) -> Outcome {
+fn refusal(target: Board, action: Action) -> Refusal? {
+  match action {
+    :replace => none
+    :power_on => if target.is_on() and not target.has_planned_cut() { :is_on } else { none }
+    _ if not target.is_on() => :is_off
+    :set(_) if target.node()?.own_record() is none => :is_blank
+    :set(_) | :power_off | :cut_power(_) => none
+  }
+}
+
+fn Vehicle.carry_out(edit self, name: Text, action: Action) {
+  if refusal(@boards[name], action) is some(reason) { return @note(name, :refused(action, reason)) }
+
   edit target = @boards[name]
   match action {
-    :power_on if target.is_on() => :refused(action, :is_on)
+    :set(values) => @feed(name, :change(values))
+    :power_off => {
+      target.power_off()
+      @note(name, :powered_off)
+    }
+    :cut_power(point) => target.plan_cut(point)
+    :power_on if target.has_planned_cut() => {
+      target.plan_cut(none)
+      @note(name, :cut_called_off)
+    }
     :power_on => {
       target.power_on()
-      :powered_on
+      @note(name, :powered_on)
     }
     :replace => {
       target.replace()
       target.power_on()
-      :replaced
+      @note(name, :replaced)
     }
-    _ if not target.is_on() => :refused(action, :is_off)
-    :power_off => {
-      target.power_off()
-      :powered_off
-    }
-    :set(values) => :changed(target.change(values) else return :refused(action, :is_blank))
   }
 }
 
@@ -112,16 +129,19 @@ fn Vehicle.note(edit self, name: Text, take outcome: Outcome) {
   if @next_resend is none { @schedule_resend() }
 }
 
-fn Vehicle.deliver(edit self, message: Message) {
-  reaction = @boards[message.to].receive(message)
-  if reaction.reply is some(body) {
-    @network.send(@now, Message { from: message.to, to: message.from, body })
+fn Vehicle.feed(edit self, name: Text, input: Input) {
+  reaction = @boards[name].react(input)
+  if input is :message(message) and reaction.reply is some(body) {
+    @network.send(@now, Message { from: name, to: message.from, body })
   }
 
+  if reaction.new_version is some(version) { @note(name, :changed(version)) }
   if reaction.rebuild is some(rebuild) {
-    log_rebuild(@now, message.to, rebuild)
-    @note(message.to, :rebuilt(rebuild, @boards[message.to].part.first_version()))
+    log_rebuild(@now, name, rebuild)
+    @note(name, :rebuilt(rebuild, @boards[name].part.first_version()))
   }
+
+  if reaction.cut is some(point) { @note(name, :lost_power(point)) }
 }
 
 fn log_rebuild(time: Int, name: Str, rebuild: Rebuild) {

@@ -77,3 +77,54 @@ test "events happen in order of time, and those that can't are refused" {
     :refused(change, :is_blank),
   ]
 }
+
+// The body loses power as it stores the engine's change, and the engine is replaced before it can
+// send that again. The other neighbours never hear of it.
+fn trim_after_cut(point: Str) -> Text {
+  car = run("""
+    at 10 off dash
+    at 10 off brakes
+    at 10 off body {point}
+    at 20 set engine trim=2
+    at 30 replace engine
+    at 40 on body
+    at 40 on dash
+    at 40 on brakes
+    """)
+  car.rebuilds()[0].fields["trim"]
+}
+
+test "an update is lost if the power fails before the write" {
+  expect trim_after_cut("before-write") == "1"
+}
+
+test "an update is kept if the power fails after the write" {
+  expect trim_after_cut("after-write") == "2"
+}
+
+test "a module that loses power during an update doesn't acknowledge it" {
+  car = run("at 10 off body {each("before-write", "after-write")}\nat 20 set engine trim=2")
+  expect not car.boards["body"].is_on()
+  expect car.boards["engine"].node()?.unanswered().map(message => message.to) == ["body"]
+}
+
+test "a change that was stored as the power failed is sent out when the power is back" {
+  car = run("at 10 off engine after-write\nat 20 set engine trim=2\nat 30 on engine")
+  expect car.held("body", "engine") == record(1, 2, "variant=EU trim=2")
+}
+
+test "a rebuild that loses power is finished later, and reported once" {
+  point = each("before-write", "after-write")
+  car = run(
+    "at 10 replace engine\nat {each(10..40)} off engine {point}\nat 500 on engine",
+    Conditions { max_delay: 10 },
+  )
+  expect car.rebuilds().size == 1
+  expect car.held("dash", "engine") == record(2, 1, "variant=EU trim=1")
+}
+
+test "powering on calls off a cut that hasn't happened" {
+  car = run("at 10 off body before-write\nat 20 on body\nat 30 set engine trim=2")
+  expect car.history[0].outcome == :cut_called_off
+  expect car.held("body", "engine") == record(1, 2, "variant=EU trim=2")
+}
