@@ -59,11 +59,11 @@ pub fn Board.new(take part: Part, take folder: Path, entries: [Entry]) -> Board 
 // Returns none while the board is off.
 pub fn Board.node(self) -> read Node? { @running?.node }
 
-// Returns the module's own configuration, even if it's off, or none if it's blank.
-pub fn Board.own_record(self) -> Record? {
-  if @node() is some(running) { return running.own_record() }
+// Returns the board's record of `owner`, which is read from its flash if it's off.
+pub fn Board.held(self, owner: Text) -> Record? {
+  if @node() is some(running) { return running.store.held.get(owner) }
   (_, store) = flash_log.open(@folder)
-  store.held.get(@part.name)
+  store.held.get(owner)
 }
 
 pub fn Board.is_on(self) -> Bool { @running is not none }

@@ -45,6 +45,17 @@ test "a rebuild is reported and logged with the copies that it drew on" with sce
   })
 }
 
+test "an undecided field is reported with each copy's value" with scenarios {
+  with_tool(() => {
+    result = run_events("at 10 damage body engine trim=9\nat 20 replace engine")
+    expect result.exit_code == 1
+    expect result.stdout.contains("10 ms  body was given a damaged copy of engine (1.1)\n")
+    expect result.stdout.contains("  undecided: trim (body has 9, dash has 1)\n")
+    expect result.stdout.contains("engine  on  2.1  variant=EU (undecided: trim)\n")
+    expect result.stderr.ends_with("warn: undecided module=\"engine\" at_ms=20 field=\"trim\"\n")
+  })
+}
+
 test "a module whose copies are all gone has every field undecided" with scenarios {
   with_tool(() => {
     result = run_events("at 10 replace engine\nat 10 replace body")

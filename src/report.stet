@@ -17,7 +17,7 @@ pub fn describe(car: Vehicle) -> Report {
 
   var rows = List<List<Text>>()
   for name, fitted in car.boards {
-    record = fitted.own_record()
+    record = fitted.held(name)
     if record?.fields.size != fitted.part.field_names.size { is_complete = false }
     rows.push([name, if fitted.is_on() { "on" } else { "off" }] + describe_state(fitted, record))
   }
@@ -39,6 +39,7 @@ fn describe_outcome(note: Note) -> Text {
     :cut_called_off => "kept its power, since it had no update to store"
     :powered_on => "was powered on"
     :replaced => "was replaced with a blank module"
+    :damaged(owner, version) => "was given a damaged copy of {owner} ({version})"
     :rebuilt(rebuild, issued_as) => describe_rebuild(rebuild, issued_as)
     :refused(action, refusal) => "wasn't {past_participle(action)}, since {reason(refusal)}"
   }
@@ -49,12 +50,14 @@ table past_participle(action: Action) -> Str {
   :power_off or :cut_power(_) => "powered off"
   :power_on                   => "powered on"
   :replace                    => "replaced"
+  :damage(_, _)               => "given a damaged copy"
 }
 
 table reason(refusal: Refusal) -> Str {
-  :is_off   => "it's off"
-  :is_on    => "it's on"
-  :is_blank => "it's blank"
+  :is_off      => "it's off"
+  :is_on       => "it's on"
+  :is_blank    => "it's blank"
+  :has_no_copy => "it has no copy yet"
 }
 
 fn describe_rebuild(rebuild: Rebuild, issued_as: Version) -> Text {

@@ -13,6 +13,7 @@ pub type Action =
   | cut_power(CutPoint)  // at the module's next write
   | power_on
   | replace
+  | damage(owner: Text, values: Map<Text, Text>)  // alters the module's copy of a neighbour
 
 // `time` is in milliseconds.
 pub data Event { time: Int, name: Text, action: Action }
@@ -71,7 +72,7 @@ fn Scenario.add_line(edit self, words: [Str]) {
     }
     ["link", name, _, ..] => for other in words[2..] { @link(name, other) }
     ["at", time, verb, name, ..] => {
-      action = parse_action(@design(name), verb, words[4..])
+      action = @parse_action(name, verb, words[4..])
       @events.push(Event { time: parse_time(time), name, action })
     }
     ["module", ..] => fail BadLine { problem: "expected module NAME FIELD=VALUE..." }
@@ -101,7 +102,8 @@ fn parse_time(word: Str) -> u32 {
   fail BadLine { problem: "the time has to be from 0 to 4294967295 milliseconds" }
 }
 
-fn parse_action(design: Design, verb: Str, details: [Str]) -> Action {
+fn Scenario.parse_action(self, name: Str, verb: Str, details: [Str]) -> Action {
+  design = @design(name)
   match (verb, details) {
     ("set", [_, ..]) => :set(design.parse_changes(details))
     ("off", []) => :power_off
@@ -109,10 +111,24 @@ fn parse_action(design: Design, verb: Str, details: [Str]) -> Action {
     ("off", ["after-write"]) => :cut_power(:after_write)
     ("on", []) => :power_on
     ("replace", []) => :replace
-    else => fail BadLine {
-      problem: "expected set NAME FIELD=VALUE..., off NAME [before-write|after-write], on NAME or replace NAME",
+    ("damage", [owner, _, ..]) => {
+      if not design.neighbours.has(owner) {
+        fail BadLine { problem: "{name} isn't linked to {owner}" }
+      }
+
+      :damage(owner, @design(owner).parse_changes(details[1..]))
     }
+    else => fail BadLine { problem: expected_form(verb) }
   }
+}
+
+table expected_form(verb: Str) -> Str {
+  "set"     => "expected set NAME FIELD=VALUE..."
+  "off"     => "expected off NAME [before-write|after-write]"
+  "on"      => "expected on NAME"
+  "replace" => "expected replace NAME"
+  "damage"  => "expected damage NAME OWNER FIELD=VALUE..."
+  else      => "expected set, off, on, replace or damage"
 }
 
 fn Design.parse_changes(self, words: [Str]) -> Map<Text, Text> {

@@ -39,8 +39,13 @@ test problem_with {
   "at -1 off a"         => "line 4: the time has to be from 0 to 4294967295 milliseconds"
   "at 4294967296 off a" => "line 4: the time has to be from 0 to 4294967295 milliseconds"
   "at 4294967295 off a" => "none"
+  "at 1 set a"          => "line 4: expected set NAME FIELD=VALUE..."
+  "at 1 off a now"      => "line 4: expected off NAME [before-write|after-write]"
+  "at 1 melt a"         => "line 4: expected set, off, on, replace or damage"
+  "at 1 damage a b"     => "line 4: expected damage NAME OWNER FIELD=VALUE..."
+  "at 1 damage a a x=2" => "line 4: a isn't linked to a"
+  "at 1 damage a b x=2" => "line 4: that module has no field x"
   "at 1 set a y=1"      => "line 4: that module has no field y"
 }
 
-expect problem_with("at 1 set a").starts_with("line 4: expected set NAME")
 expect parse("# nothing") fails Invalid { line: none, .. }

@@ -11,7 +11,7 @@ import ./voting { Rebuild }
 
 const min_resend_interval = 10
 
-pub type Refusal = is_off | is_on | is_blank
+pub type Refusal = is_off | is_on | is_blank | has_no_copy
 
 pub type Outcome =
   | changed(Version)
@@ -20,6 +20,7 @@ pub type Outcome =
   | cut_called_off
   | powered_on
   | replaced
+  | damaged(owner: Text, Version)
   | rebuilt(Rebuild, issued_as: Version)
   | refused(Action, Refusal)
 
@@ -90,8 +91,9 @@ fn refusal(target: Board, action: Action) -> Refusal? {
     :replace => none
     :power_on => if target.is_on() and not target.has_planned_cut() { :is_on } else { none }
     _ if not target.is_on() => :is_off
-    :set(_) if target.node()?.own_record() is none => :is_blank
-    :set(_) | :power_off | :cut_power(_) => none
+    :set(_) if target.held(target.part.name) is none => :is_blank
+    :damage(owner, _) if target.held(owner) is none => :has_no_copy
+    :set(_) | :damage(_, _) | :power_off | :cut_power(_) => none
   }
 }
 
@@ -118,6 +120,14 @@ fn Vehicle.carry_out(edit self, name: Text, action: Action) {
       target.replace()
       target.power_on()
       @note(name, :replaced)
+    }
+    // The flash has checksums, so damage has to come before the write. It's simulated as the
+    // owner's update arriving again, garbled.
+    :damage(owner, values) => {
+      var record = copy target.held(owner) else panic("that would have been refused")
+      for field, value in values { record.fields[field] = value }
+      @note(name, :damaged(owner, record.version))
+      @feed(name, :message(Message { from: owner, to: name, body: :update(record) }))
     }
   }
 }

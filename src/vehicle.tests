@@ -21,9 +21,7 @@ fn run(events: Str, conditions: Conditions = Conditions {}, seed: Int = 1) -> Ve
   car
 }
 
-fn Vehicle.held(self, holder: Str, owner: Str) -> Record? {
-  (try @boards[holder].node()).store.held.get(owner)
-}
+fn Vehicle.held(self, holder: Str, owner: Str) -> Record? { @boards[holder].held(owner) }
 
 fn Vehicle.rebuilds(self) -> List<Rebuild> {
   @history.filter_map(note => if note.outcome is :rebuilt(rebuild, _) { rebuild } else { none })
@@ -127,4 +125,23 @@ test "powering on calls off a cut that hasn't happened" {
   car = run("at 10 off body before-write\nat 20 on body\nat 30 set engine trim=2")
   expect car.history[0].outcome == :cut_called_off
   expect car.held("body", "engine") == record(1, 2, "variant=EU trim=2")
+}
+
+test "a damaged copy is outvoted, and is replaced by the rebuilt record" {
+  car = run("at 500 damage body engine trim=9\nat 500 replace engine", bad_network, each(0..5))
+  expect car.rebuilds()[0].sources.any(backup => backup.record.fields["trim"] == "9")
+  expect car.held("body", "engine") == record(2, 1, "variant=EU trim=1")
+}
+
+test "an undecided field stays undecided through later rebuilds, until it's set" {
+  car = run("""
+    at 10 damage body engine trim=8
+    at 10 damage dash engine trim=9
+    at 20 replace engine
+    at 30 replace engine
+    at 40 set engine trim=2
+    at 50 replace engine
+    """)
+  expect car.rebuilds().map(rebuild => rebuild.undecided.size) == [1, 1, 0]
+  expect car.held("engine", "engine") == record(4, 1, "variant=EU trim=2")
 }
