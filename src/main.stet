@@ -1,8 +1,10 @@
 import cli
 import io
+import random
 import sockets
 import tasks
 import ./network { Conditions, LossPercent, Percent }
+import ./random_events
 import ./report { Report }
 import ./scenario { Scenario }
 import ./vehicle { Vehicle }
@@ -13,6 +15,7 @@ data Options {
   loss: LossPercent = 10,    // the percentage of messages that are lost
   duplicates: Percent = 10,  // the percentage of the rest that arrive twice
   delay: u32 = 20,           // the longest that a message takes, in milliseconds
+  random: u32 = 0,           // add N random changes, power cuts, damaged copies and replacements
   seed: Int = 1,             // the same seed gives the same run
 }
 
@@ -40,7 +43,13 @@ fn read_scenario(file: cli.FileOrDash) -> Scenario {
   scenario.parse(contents.utf8() else fail NotText {})
 }
 
-fn run_scenario(plan: Scenario, options: Options) -> Report {
+fn run_scenario(written: Scenario, options: Options) -> Report {
+  // At this pace some incidents are over before the next begins, and others aren't.
+  mean_gap = 5 * Int(options.delay) + 50
+  var rng = random.stream(options.seed, 1)
+  incidents = random_events.generate(written, options.random, mean_gap, edit rng)
+  plan = Scenario { ..written, events: written.events + incidents }
+
   conditions = Conditions {
     loss: options.loss,
     duplicates: options.duplicates,

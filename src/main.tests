@@ -82,6 +82,10 @@ test "a seed decides the run" with scenarios {
     first = run_events("at 10 replace engine", "--seed 7")
     expect run_events("at 10 replace engine", "--seed 7") == first
     expect run_events("at 10 replace engine", "--seed 8") != first
+
+    incidents = run_events("", "--random 20")
+    expect incidents.stdout.contains("rebuilt its configuration")
+    expect run_events("", "--random 20") == incidents
   })
 }
 
