@@ -48,6 +48,8 @@ fn Network.enqueue(edit self, now: Int, take message: Message) {
   @queue.push(InFlight { arrival, number: @traffic.sent, message }, arrives_before)
 }
 
+pub fn Network.in_flight(self) -> [InFlight] { @queue.unordered() }
+
 pub fn Network.next_arrival(self) -> Int? { @queue.peek()?.arrival }
 
 // Removes and returns the message that arrives next.

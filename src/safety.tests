@@ -1,0 +1,180 @@
+// Checks the rules in NOTES.md at every step of random runs. The checks go by what can be seen from
+// outside a module: the acknowledgments on the network, and the records that it holds.
+import random
+import sim
+import system { FakeDisk, FakeLog }
+import ./flash_log
+import ./network { Conditions }
+import ./random_events
+import ./records { Record, Version }
+import ./scenario { Scenario }
+import ./vehicle { Vehicle }
+
+with Fs, Disk, FileInfo, FileControl = FakeDisk.new(), Log = FakeLog.new(), Monitor = Ledger {}
+
+const design = """
+  module engine variant=EU trim=1
+  module body doors=2 roof=fixed
+  module dash units=km
+  module brakes abs=on
+  link engine body dash brakes
+  link body dash brakes
+  """
+
+const bad_network = Conditions { loss: 25, duplicates: 25, max_delay: 40 }
+
+// One module's record of another, or of itself.
+data Holding { holder: Text, owner: Text }
+
+// `generation` is that of the holder.
+data Sighting { version: Version?, generation: Int }
+
+// Both outlast a replacement, so a new part is held to what its predecessors acknowledged.
+type Ledger { acknowledged: Map<Holding, Sighting> = Map(), held: Map<Holding, Sighting> = Map() }
+
+shared port Monitor = Ledger { note_step, has_kept_its_word, acknowledged_version }
+
+fn Ledger.note_step(edit self, acks: List<(Holding, Version)>, held: Map<Holding, Sighting>) {
+  @held = held
+  for (holding, version) in acks {
+    if @acknowledged.get(holding)?.version is some(earlier) and earlier >= version { continue }
+    @acknowledged[holding] = Sighting { version, generation: held[holding].generation }
+  }
+}
+
+// Only a replacement may be without a copy of what was acknowledged, and nobody may have an older
+// one.
+fn Ledger.has_kept_its_word(self) -> Bool {
+  @acknowledged.all((holding, acknowledged) => {
+    now = @held[holding]
+    version = now.version else return now.generation > acknowledged.generation
+    acknowledged.version is some(promised) and version >= promised
+  })
+}
+
+fn Ledger.acknowledged_version(self, holding: Holding) -> Version? {
+  @acknowledged.get(holding)?.version
+}
+
+fn holdings(car: Vehicle) -> List<Holding> {
+  car.boards.keys().flat_map(holder => {
+    (car.boards[holder].part.neighbours.keys() + [holder]).map(owner => Holding { holder, owner })
+  })
+}
+
+fn Vehicle.record_of(self, holding: Holding) -> Record? {
+  @boards[holding.holder].held(holding.owner)
+}
+
+fn observe(car: Vehicle) {
+  var acks = List<(Holding, Version)>(), held = Map<Holding, Sighting>()
+  for sent in car.network.in_flight() {
+    if sent.message.body is :ack(version) {
+      acks.push((Holding { holder: sent.message.from, owner: sent.message.to }, version))
+    }
+  }
+
+  for holding in holdings(car) {
+    generation = car.boards[holding.holder].part.generation
+    held[holding] = Sighting { version: car.record_of(holding)?.version, generation }
+  }
+
+  Monitor.note_step(acks, held)
+}
+
+// Incidents come faster than messages do, so that old messages reach new parts.
+fn busy_vehicle(seed: Int, incidents: u32) -> Vehicle {
+  plan = scenario.parse(design)
+  var rng = random.stream(seed, 1)
+  events = random_events.generate(plan, incidents, rng.between(5, 60), edit rng)
+  Vehicle.new(Scenario { ..plan, events }, bad_network, seed, "car")
+}
+
+test "no module falls below a version that it acknowledged" {
+  set_time_limit(120s)
+  var car = busy_vehicle(each(0..20), 30)
+  always(
+    () => Monitor.has_kept_its_word(),
+    () => {
+      while car.step() { observe(car) }
+    },
+  )
+}
+
+test "nor does it when the disk fails, and then the whole vehicle loses power" {
+  plan = scenario.parse("module a x=1\nmodule b y=1\nlink a b\nat 1 set a x=2\nat 2 set a x=3")
+  var car = Vehicle.new(plan, Conditions {}, 1, "car")
+  always(
+    () => Monitor.has_kept_its_word(),
+    () => {
+      // A run ends at the disk's first failure.
+      simulate(
+        () => {
+          while car.step() { observe(car) }
+        } catch _ {}
+      )
+    },
+  )
+
+  _ = take car
+  Disk.restart(Sim.below(9))
+  if Monitor.acknowledged_version(Holding { holder: "b", owner: "a" }) is some(version) {
+    expect flash_log.open("car/1").1.held["a"].version >= version
+  }
+}
+
+fn is_damaged(value: Str) -> Bool { value.starts_with("damaged") }
+
+test "every copy is of a record that its owner issued, and all are current in the end" {
+  set_time_limit(120s)
+  var car = busy_vehicle(each(20..40), 30), issued = Map<(Text, Version), Record>()
+  loop {
+    for name, fitted in car.boards {
+      own = fitted.held(name) else continue
+      expect issued.get_or_insert((name, own.version), own) == own
+    }
+
+    for holding in holdings(car) {
+      held = car.record_of(holding) else continue
+      original = issued[(holding.owner, held.version)].fields
+      expect original.all((field, _) => held.fields.has(field))
+      expect held.fields.all((field, value) => is_damaged(value) or original.get(field) == value)
+    }
+
+    if not car.step() { break }
+  }
+
+  for holding in holdings(car) {
+    own = car.boards[holding.owner].held(holding.owner)
+    expect own is some(record) and car.record_of(holding)?.version == record.version
+  }
+}
+
+// What a neighbour of a replaced module had acknowledged at that moment.
+data Promise { holder: Text, generation: Int, version: Version }
+
+fn promises_to(car: Vehicle, owner: Text) -> List<Promise> {
+  car.boards[owner].part.neighbours.filter_map(holder => {
+    version = try Monitor.acknowledged_version(Holding { holder, owner })
+    _ = try car.boards[holder].held(owner)
+    Promise { holder, generation: car.boards[holder].part.generation, version }
+  })
+}
+
+test "a rebuild is as new as anything that a surviving neighbour had acknowledged" {
+  set_time_limit(120s)
+  var car = busy_vehicle(each(40..60), 30), promises = Map<Text, List<Promise>>(), seen = 0
+  while car.step() {
+    observe(car)
+    for note in car.history[seen..] {
+      if note.outcome is :replaced { promises[note.name] = promises_to(car, note.name) }
+      :rebuilt(rebuild, _) = note.outcome else continue
+      for promise in promises[note.name] {
+        if car.boards[promise.holder].part.generation != promise.generation { continue }
+        expect rebuild.sources.first() is some(source) and source.record.version >= promise.version
+      }
+    }
+
+    seen = car.history.size
+  }
+}
