@@ -101,7 +101,20 @@ test "no module falls below a version that it acknowledged" {
   )
 }
 
-test "nor does it when the disk fails, and then the whole vehicle loses power" {
+// The engine's changes overtake each other, so older ones are still on their way to the new body.
+test "no replacement falls below a version that its predecessor acknowledged" {
+  changes = List.filled_by(10, time => "\nat {time} set engine trim={time}").join("")
+  plan = scenario.parse("{design}{changes}\nat {each(15, 20, 30)} replace body")
+  var car = Vehicle.new(plan, bad_network, each(0..5), "car")
+  always(
+    () => Monitor.has_kept_its_word(),
+    () => {
+      while car.step() { observe(car) }
+    },
+  )
+}
+
+test "what was acknowledged survives a failing disk, and then a power cut to the whole vehicle" {
   plan = scenario.parse("module a x=1\nmodule b y=1\nlink a b\nat 1 set a x=2\nat 2 set a x=3")
   var car = Vehicle.new(plan, Conditions {}, 1, "car")
   always(
