@@ -1,7 +1,7 @@
 // The rules that each module follows. A node knows nothing of the network or the time: its driver
 // delivers its messages, and sends whatever `unanswered` returns, again and again.
 import ./records { Record, Version }
-import ./storage { Entry, Store }
+import ./storage { Entry, Flash, Store }
 import ./voting { Backup, Rebuild }
 
 // What a module is told when it's fitted, and so knows even while it's blank.
@@ -58,14 +58,27 @@ pub fn Node.change(edit self, values: Map<Text, Text>) -> Version? {
 pub fn Node.receive(edit self, message: Message) -> Body? {
   claim @store.is_not_behind(old @store)
 
-  // Only a version that's stored is acknowledged.
+  // Only a version that's held is acknowledged, and nothing comes to be held until it's written.
   claim if succeeds and result is some(:ack(version)) { @store.has_at_least(message.from, version) }
+  claim every owner, held in @store.held {
+    (old @store).held.get(owner) == held
+      or any Flash.write(entry) returned _ { entry.owner == owner and entry.record == held }
+  }
 
   // A neighbour's update is acknowledged, once this module has its first copy of that neighbour.
   claim if succeeds and message.body is :update(record) {
     if @part.neighbours.has(message.from) and (old @store).held.has(message.from) {
       result is some(:ack(version)) and version >= record.version
     }
+  }
+
+  // A vote only ever comes from its own neighbour's answer to this part.
+  claim every holder, backup in @offers {
+    (old @offers).get(holder) == some(backup)
+      or (holder == message.from
+        and message.body is :offer(offer)
+        and offer.generation == @part.generation
+        and offer.backup == backup)
   }
 
   if not @part.neighbours.has(message.from) { return none }
@@ -123,6 +136,13 @@ pub fn Node.rebuild_if_ready(edit self) -> Rebuild? {
 }
 
 fn Node.offered_copies(self) -> List<Backup> {
+  claim every backup in result { @offers.get(backup.holder) == some(some(backup.record)) }
+  claim every holder in @part.neighbours {
+    if @offers.get(holder) is some(some(record)) {
+      any backup in result { backup.holder == holder and backup.record == record }
+    }
+  }
+
   @part.neighbours.filter_map(holder => Backup { holder, record: try try @offers.get(holder) })
 }
 
@@ -136,10 +156,10 @@ pub fn Node.unanswered(self) -> List<Message> {
   claim every message in result { message.body is not :ack(_) }
 
   from = @part.name
-  record = @own_record() else return @silent_neighbours()
-    .map(to => Message { from, to, body: :request(@part.generation) })
-
-  @part.neighbours
-    .filter(neighbour => @acks.get(neighbour) != record.version)
-    .map(to => Message { from, to, body: :update(record) })
+  if @own_record() is some(record) {
+    behind = @part.neighbours.filter(neighbour => @acks.get(neighbour) != record.version)
+    behind.map(to => Message { from, to, body: :update(record) })
+  } else {
+    @silent_neighbours().map(to => Message { from, to, body: :request(@part.generation) })
+  }
 }

@@ -35,11 +35,18 @@ fn merged(held: Map<Text, Record>, entry: Entry) -> Record {
 // Makes the store that a module starts with, from the entries in its flash.
 pub fn Store.recover(entries: [Entry]) -> Store {
   claim every entry in entries { result.has_at_least(entry.owner, entry.record.version) }
+  claim every owner, record in result.held {
+    any entry in entries { entry.owner == owner and entry.record == record }
+  }
 
   var held = Map<Text, Record>()
   for done, entry in entries {
     invariant every earlier in entries[..done] {
       held.get(earlier.owner) is some(record) and record.version >= earlier.record.version
+    }
+
+    invariant every owner, record in held {
+      any earlier in entries[..done] { earlier.owner == owner and earlier.record == record }
     }
 
     adopt(edit held, entry)
