@@ -66,24 +66,27 @@ fn run_scenario(written: Scenario, options: Options) -> Report {
   })
 }
 
-fn main() -> u8 {
-  options = cli.read<Options>("peer-backup") catch e { return cli.report(e) }
-  plan = read_scenario(options.scenario) catch e { return io.report(2, "peer-backup: {e}") }
-
-  // Catching these signals gives the run a chance to remove its temporary folder.
-  (outcome, signal) = sockets.until_signal(
-    [:int, :term, :hup],
-    5s,
-    () => run_scenario(plan, options),
-  ) catch e {
+fn run_and_report(plan: Scenario, options: Options) -> u8 {
+  outcome = run_scenario(plan, options) catch e {
+    // A signal can make any file operation fail, which isn't the disk's fault.
+    if tasks.is_canceled() { return io.report(3, "peer-backup: {Interrupted {}}") }
     return io.report(3, "peer-backup: {e}")
   }
-
-  if signal is some(received) { Signals.exit_with_signal(received) }
 
   io.write_stdout(outcome.text) catch e {
     return io.report(3, "peer-backup: the report was lost: {e}")
   }
 
   if outcome.is_complete { 0 } else { 1 }
+}
+
+fn main() -> u8 {
+  options = cli.read<Options>("peer-backup") catch e { return cli.report(e) }
+  plan = read_scenario(options.scenario) catch e { return io.report(2, "peer-backup: {e}") }
+
+  // Catching these signals gives the run a chance to remove its temporary folder.
+  (exit_code, signal) =
+    sockets.until_signal([:int, :term, :hup], 5s, () => run_and_report(plan, options))
+  if signal is some(received) { Signals.exit_with_signal(received) }
+  exit_code
 }

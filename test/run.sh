@@ -21,7 +21,9 @@ expect_text() {
 mkdir temp
 export TMPDIR="$PWD/temp"
 
-expect_exit 0 "$PROGRAM" "$(dirname "$0")/../examples/workshop.txt"
+workshop="$(dirname "$0")/../examples/workshop.txt"
+
+expect_exit 0 "$PROGRAM" "$workshop"
 expect_text out 'too old: dash (1.1)'
 expect_text out 'engine   on  2.1  variant=EU6-20T calibration=C115 start_stop=on'
 expect_text err 'info: rebuilt module="engine"'
@@ -31,5 +33,11 @@ expect_text err 'no such file or folder'
 
 expect_exit 0 "$PROGRAM" --help
 expect_text out usage
+
+expect_exit 3 env TMPDIR="$PWD/missing" "$PROGRAM" "$workshop"
+
+# 124 is timeout's own code. The run would take far longer than this.
+expect_exit 124 timeout 2 "$PROGRAM" "$workshop" --random 200000
+expect_text err 'the run was interrupted'
 
 [ -z "$(ls temp)" ] || { echo "a run left its temporary folder behind"; exit 1; }
