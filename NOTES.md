@@ -12,3 +12,15 @@
 4. A field with no majority is reported as undecided, and never guessed.
 5. Merging two records keeps the one with the higher version, whole. Fields of different versions are never mixed.
 6. A rebuild never draws on an older version than one that a neighbour still in the vehicle had acknowledged when the module was replaced.
+
+## Other rules
+- A vehicle starts as it leaves the factory: every module is on, at version 1.1, with every backup in place.
+- A module sends its record to each neighbour until that neighbour acknowledges it, and again after each power-on. It repeats every `--delay` milliseconds, or 10 if that's more.
+- A change that no surviving neighbour has stored is lost with the module that made it.
+- Of two records with one version, the one that arrives later is kept. So an owner that sends its record again repairs a damaged copy.
+- A rebuilt configuration is issued as a new version, which replaces the neighbours' copies. If a field was undecided, the values that they disagreed on are then only in the report.
+- An undecided field has no value until it's set, and later rebuilds report it as undecided too. A copy that has no value for a field still counts toward the total in that field's vote.
+- A blank module knows its fields' names and its neighbours. If no neighbour has a copy, it rebuilds with every field undecided.
+- A replacement gets its copies of its neighbours from their answers to its own requests. It doesn't store or acknowledge a neighbour's update before that, since the update could be an old one.
+- An event that can't happen, such as a change to a module that's off or blank, is noted in the report and skipped. Events with the same time happen in the order that they're written in.
+- A run ends when its events are over, and no module has anything left to send to one that's on.
