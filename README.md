@@ -52,12 +52,12 @@ A scenario is a file, or `-` for standard input. Words are separated by spaces, 
 
 - Merging two records gives one of them, whole, and never the lower version.
 - No message, change or rebuild lowers a version that a running module holds.
-- A module only acknowledges a version that it holds, and only comes to hold a neighbour's record after writing it to flash. If it has a copy of a neighbour and its flash works, it acknowledges every update from that neighbour.
-- At power-on, each record that a module holds is one that was read from its flash, whole, and none that was read is newer.
-- A blank module rebuilds when every neighbour has answered, and not before. Just the offered copies of the newest version vote. A field gets a value exactly when a strict majority of those hold it, and is otherwise listed as undecided.
+- A module only acknowledges a version that it holds, and only holds a record from a message after writing it to flash. If it has a copy of a neighbour and its flash works, it acknowledges every update from that neighbour.
+- Of the records that are read from flash at power-on, a module starts with the newest for each owner, whole.
+- A blank module rebuilds when every neighbour has answered, and not before. Just the offered copies of the newest version vote, once each. A field gets a value exactly when a strict majority of those hold it, and is otherwise listed as undecided.
 
 ## What's only tested
 
 - That flash gives back what was written, after a power cut at any point, a failing disk or a compaction. Rule 1 of NOTES.md rests on this across a power cycle, and is also checked at every step of random runs.
 - Whatever takes several modules: a replacement never holds an older copy than its predecessor acknowledged, a rebuild is as new as anything that a surviving neighbour had acknowledged, and all copies are of the current version once the network is quiet and every module is on.
-- The simulation itself, reading scenarios, the report and the log.
+- The simulation that drives the modules, reading scenarios, the report and the log.

@@ -72,6 +72,15 @@ pub fn Node.receive(edit self, message: Message) -> Body? {
     }
   }
 
+  claim if fails { Flash.write failed _ }
+
+  // Each neighbour's answer to this part is kept for the vote.
+  claim if succeeds and message.body is :offer(offer) and offer.generation == @part.generation {
+    if @part.neighbours.has(message.from) { @offers.get(message.from) == some(offer.backup) }
+  }
+
+  claim every holder, _ in old @offers { @offers.has(holder) }
+
   // A vote only ever comes from its own neighbour's answer to this part.
   claim every holder, backup in @offers {
     (old @offers).get(holder) == some(backup)
@@ -115,6 +124,7 @@ fn Node.store_copy(edit self, owner: Text, record: Record) -> Body {
 // a new version, which replaces the neighbours' copies, including any damaged ones.
 pub fn Node.rebuild_if_ready(edit self) -> Rebuild? {
   claim @store.is_not_behind(old @store)
+  claim if fails { Flash.write failed _ }
   claim if succeeds {
     (result is not none)
       == (not (old @store).held.has(@part.name)
@@ -137,6 +147,10 @@ pub fn Node.rebuild_if_ready(edit self) -> Rebuild? {
 
 fn Node.offered_copies(self) -> List<Backup> {
   claim every backup in result { @offers.get(backup.holder) == some(some(backup.record)) }
+  claim every i in 0..result.size {
+    every j in 0..i { result[i].holder != result[j].holder }
+  }
+
   claim every holder in @part.neighbours {
     if @offers.get(holder) is some(some(record)) {
       any backup in result { backup.holder == holder and backup.record == record }
