@@ -24,6 +24,15 @@ pub type Body =
 // late answer to its predecessor, which may be out of date.
 pub data Offer { generation: Int, backup: Record?, own_record: Record? }
 
+// Returns the sender's own record, if the message carries it.
+pub spec fn Body.senders_record(self) -> Record? {
+  match self {
+    :update(record) => record
+    :offer(offer) => offer.own_record
+    :ack(_) | :request(_) => none
+  }
+}
+
 pub data Message { from: Text, to: Text, body: Body }
 
 // Only `store` survives a power cycle.
@@ -57,12 +66,45 @@ pub fn Node.change(edit self, values: Map<Text, Text>) -> Version? {
 // Acts on a message, and returns the reply to its sender, if there is one.
 pub fn Node.receive(edit self, message: Message) -> Body? {
   claim @store.is_not_behind(old @store)
+  claim identical(@part, old @part)
 
   // Only a version that's held is acknowledged, and nothing comes to be held until it's written.
   claim if succeeds and result is some(:ack(version)) { @store.has_at_least(message.from, version) }
   claim every owner, held in @store.held {
     (old @store).held.get(owner) == held
       or any Flash.write(entry) returned _ { entry.owner == owner and entry.record == held }
+  }
+
+  // Fields are never mixed: all that's written or comes to be held is the message's record, whole,
+  // under the name of the neighbour that sent it.
+  claim before Flash.write(entry) {
+    entry.owner == message.from and message.body.senders_record() == entry.record
+  }
+
+  claim every owner, held in @store.held {
+    (old @store).held.get(owner) == held
+      or (owner == message.from
+        and @part.neighbours.has(owner)
+        and message.body.senders_record() == held)
+  }
+
+  // An acknowledgment answers a record, which is held from then on unless a newer one was already.
+  claim if succeeds and result is some(:ack(version)) {
+    message.body.senders_record() is some(record)
+      and @store.held.get(message.from) is some(held)
+      and held.version == version
+      and (held == record or (old @store).has_newer_than(message.from, record.version))
+  }
+
+  // A first copy only comes from an answer to this part, and such an answer's record is stored.
+  claim if @store.held.has(message.from) and not (old @store).held.has(message.from) {
+    message.body is :offer(offer) and offer.generation == @part.generation
+  }
+
+  claim if succeeds and message.body is :offer(offer) and offer.generation == @part.generation {
+    if @part.neighbours.has(message.from) and offer.own_record is not none {
+      result is some(:ack(_))
+    }
   }
 
   // A neighbour's update is acknowledged, once this module has its first copy of that neighbour.

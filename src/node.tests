@@ -42,6 +42,14 @@ test "an update is stored and acknowledged, and a late one doesn't undo it" {
   expect Flash.entries == [Entry { owner: "body", record: record(1, 3, "doors=5") }]
 }
 
+test "an update replaces the copy whole, and leaves the module's own record alone" {
+  var engine = factory_engine()
+  newer = record(2, 1, "roof=soft")
+  _ = engine.hear("body", each(Body.update(newer), offer(none, newer, generation: 1)))
+  expect engine.store.held
+    == Map.of_pairs([("engine", record(1, 1, "variant=EU trim=1")), ("body", newer)])
+}
+
 test "an update that can't be stored isn't acknowledged" {
   var engine = factory_engine()
   Flash.is_broken = true

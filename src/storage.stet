@@ -22,6 +22,10 @@ pub spec fn Store.has_at_least(self, owner: Text, version: Version) -> Bool {
   @held.get(owner) is some(record) and record.version >= version
 }
 
+pub spec fn Store.has_newer_than(self, owner: Text, version: Version) -> Bool {
+  @held.get(owner) is some(record) and record.version > version
+}
+
 pub spec fn Store.is_not_behind(self, earlier: Store) -> Bool {
   every owner, record in earlier.held { @has_at_least(owner, record.version) }
 }
@@ -59,6 +63,12 @@ pub fn Store.recover(entries: [Entry]) -> Store {
 pub fn Store.keep(edit self, entry: Entry) {
   claim @is_not_behind(old self)
   claim if succeeds { @has_at_least(entry.owner, entry.record.version) }
+
+  claim if succeeds and not (old self).has_newer_than(entry.owner, entry.record.version) {
+    @held.get(entry.owner) == entry.record
+  }
+
+  claim if fails { identical(self, old self) }
 
   // Whatever is held was either held before, or has been written to flash, whole.
   claim every owner, record in @held {
