@@ -44,7 +44,8 @@ pub type Node {
 }
 
 pub fn Node.start(take part: Part, take store: Store) -> Node {
-  claim identical(result.store, old store)
+  claim identical(result.part, old part) and identical(result.store, old store)
+  claim result.acks.is_empty() and result.offers.is_empty()
 
   Node { part, store }
 }
@@ -115,6 +116,27 @@ pub fn Node.receive(edit self, message: Message) -> Body? {
   }
 
   claim if fails { Flash.write failed _ }
+
+  // Just a neighbour's request gets an offer, which has the asker's copy and this module's own
+  // record as they're held.
+  claim if succeeds {
+    (result is some(:offer(_)))
+      == (message.body is :request(_) and @part.neighbours.has(message.from))
+  }
+
+  claim if succeeds and result is some(:offer(offer)) {
+    message.body == :request(offer.generation)
+      and offer.backup == @store.held.get(message.from)
+      and offer.own_record == @store.held.get(@part.name)
+  }
+
+  claim if succeeds and result is some(:request(generation)) { generation == @part.generation }
+  claim if succeeds { result is not some(:update(_)) }
+
+  // A neighbour only counts as up to date once it has acknowledged that version.
+  claim every holder, version in @acks {
+    (old @acks).get(holder) == version or (holder == message.from and message.body == :ack(version))
+  }
 
   // Each neighbour's answer to this part is kept for the vote.
   claim if succeeds and message.body is :offer(offer) and offer.generation == @part.generation {
@@ -209,7 +231,23 @@ pub fn Node.silent_neighbours(self) -> Set<Text> {
 
 // Returns the messages that still need an answer.
 pub fn Node.unanswered(self) -> List<Message> {
-  claim every message in result { message.body is not :ack(_) }
+  claim every message in result {
+    message.from == @part.name and @part.neighbours.has(message.to) and match message.body {
+      :update(record) => @store.held.get(@part.name) == record
+      :request(generation) => generation == @part.generation and not @store.held.has(@part.name)
+      :ack(_) | :offer(_) => false
+    }
+  }
+
+  // No neighbour is given up on until it has acknowledged the record, or answered a blank module.
+  claim every neighbour in @part.neighbours {
+    (any message in result { message.to == neighbour })
+      == if @store.held.get(@part.name) is some(record) {
+        @acks.get(neighbour) != record.version
+      } else {
+        not @offers.has(neighbour)
+      }
+  }
 
   from = @part.name
   if @own_record() is some(record) {
