@@ -53,9 +53,40 @@ pub fn Node.start(take part: Part, take store: Store) -> Node {
 // Returns the module's own configuration, or none if it's blank.
 pub fn Node.own_record(self) -> read Record? { @store.held.get(@part.name) }
 
+spec fn Node.changes_only_own_record(self, earlier: Node) -> Bool {
+  identical(self, Node { ..earlier, store: @store }) and every owner: Text {
+    owner == @part.name or @store.held.get(owner) == earlier.store.held.get(owner)
+  }
+}
+
+spec fn Node.has_written_own_record(self) -> Bool {
+  any Flash.write(entry) returned _ {
+    entry.owner == @part.name and @store.held.get(@part.name) == entry.record
+  }
+}
+
 // Issues a new version with these values, and returns it. A blank module refuses, and returns none.
 pub fn Node.change(edit self, values: Map<Text, Text>) -> Version? {
   claim @store.is_not_behind(old @store)
+  claim @changes_only_own_record(old self)
+  claim if succeeds { (result is none) == not (old @store).held.has(@part.name) }
+  claim if fails { Flash.write failed _ }
+  claim if fails or result is none { identical(self, old self) }
+
+  // The new record has the next version and the given values, and keeps its other fields.
+  claim if succeeds and result is some(version) {
+    (old @store).held.get(@part.name) is some(earlier)
+      and version.generation == earlier.version.generation
+      and version.revision == earlier.version.revision + 1
+      and @store.held.get(@part.name) is some(issued)
+      and issued.version == version
+      and every field: Text {
+        issued.fields.get(field) == (values.get(field) else earlier.fields.get(field))
+      }
+  }
+
+  // It's in the flash before any neighbour can hear of it, so a power cycle can't free its version.
+  claim if succeeds and result is not none { @has_written_own_record() }
 
   var record = copy try @own_record()
   record.version.revision += 1
@@ -188,6 +219,8 @@ fn Node.store_copy(edit self, owner: Text, record: Record) -> Body {
 // a new version, which replaces the neighbours' copies, including any damaged ones.
 pub fn Node.rebuild_if_ready(edit self) -> Rebuild? {
   claim @store.is_not_behind(old @store)
+  claim @changes_only_own_record(old self)
+  claim if fails or result is none { identical(self, old self) }
   claim if fails { Flash.write failed _ }
   claim if succeeds {
     (result is not none)
@@ -202,6 +235,18 @@ pub fn Node.rebuild_if_ready(edit self) -> Rebuild? {
       and record.fields == rebuild.fields
   }
 
+  // It's saved as this part's first version, which is above any copy of an earlier part's record.
+  claim if succeeds and result is not none {
+    @has_written_own_record()
+      and @store.held.get(@part.name) is some(record)
+      and record.version == Version { generation: @part.generation, revision: 1 }
+      and every _, offered in @offers {
+        if offered is some(backup) and backup.version.generation < @part.generation {
+          backup.version < record.version
+        }
+      }
+  }
+
   if @own_record() is not none or not @silent_neighbours().is_empty() { return none }
   rebuild = voting.rebuild(@part.field_names, @offered_copies())
   version = @part.first_version()
@@ -211,6 +256,7 @@ pub fn Node.rebuild_if_ready(edit self) -> Rebuild? {
 
 fn Node.offered_copies(self) -> List<Backup> {
   claim every backup in result { @offers.get(backup.holder) == some(some(backup.record)) }
+  claim every backup in result { @part.neighbours.has(backup.holder) }
   claim every i in 0..result.size {
     every j in 0..i { result[i].holder != result[j].holder }
   }

@@ -80,6 +80,13 @@ test "a change is sent to each neighbour until it acknowledges that version" {
   expect engine.awaited() == "body dash"
 }
 
+test "a change that can't be stored is neither held nor sent" {
+  var engine = factory_engine()
+  Flash.is_broken = true
+  expect engine.change(Map.of_pairs([("trim", "2")])) fails _
+  expect engine.unanswered() == factory_engine().unanswered()
+}
+
 test "a blank module refuses a change" {
   var engine = blank_engine()
   expect engine.change(Map.of_pairs([("trim", "2")])) is none
