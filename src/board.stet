@@ -19,6 +19,8 @@ type PoweredFlash { log: FlashLog, planned_cut: CutPoint? = none, cut: CutPoint?
 
 PoweredFlash is Flash {
   fn write(edit self, entry: Entry) {
+    claim if succeeds { FlashLog.write(_, entry) returned _ }
+
     if @planned_cut == :before_write { @cut = :before_write }
     if @cut is not none { fail error.other("the power has failed") }
     with Flash = edit @log { Flash.write(entry) }
@@ -26,6 +28,8 @@ PoweredFlash is Flash {
   }
 
   fn compact(edit self, held: Map<Text, Record>) {
+    claim before FlashLog.compact(_, saved) { identical(saved, held) }
+
     if @cut is none {
       with Flash = edit @log { Flash.compact(held) }
     }

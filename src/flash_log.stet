@@ -13,8 +13,17 @@ pub type FlashLog { log: wal.BlockingLog }
 
 // Opens the log in `folder`, or starts an empty one, and returns it with the records that it holds.
 pub fn open(folder: Path) -> (FlashLog, Store) {
+  claim if succeeds { last wal.BlockingLog.is_ok returned true }
+  claim if succeeds {
+    last Store.recover returned store and identical(result.1, store)
+  }
+
   var entries = List<Entry>()
   var log = wal.open_blocking(folder, "records", saved => {
+    // No entry is skipped: one that can't be read makes the log fail to open.
+    claim result == (bytes.try_decode<Entry>(saved) is not none)
+    claim if bytes.try_decode<Entry>(saved) is some(entry) { entries == old entries + [entry] }
+
     entries.push(bytes.try_decode<Entry>(saved) else return false)
     true
   })
@@ -36,8 +45,31 @@ pub FlashLog is Flash {
   }
 
   fn compact(edit self, held: Map<Text, Record>) {
+    claim never uses files except [wal.BlockingLog.checkpoint_if_due]
+    claim before write_checkpoint(saved, _) { identical(saved, held) }
+
     @log.checkpoint_if_due(put => {
-      for owner, record in held { put(bytes.encode(Entry { owner, record })) }
+      claim write_checkpoint returned _
+
+      write_checkpoint(held, put)
     })
   }
 }
+
+// A checkpoint replaces all that was written, so it has each held record, and nothing else.
+fn write_checkpoint(held: Map<Text, Record>, put: fn([u8])) {
+  claim every owner, record in held {
+    put_in_checkpoint(bytes.encode(Entry { owner, record })) returned _
+  }
+
+  claim before put_in_checkpoint(saved, _) {
+    any owner, record in held { saved == bytes.encode(Entry { owner, record }) }
+  }
+
+  for owner, record in held {
+    put_in_checkpoint(bytes.encode(Entry { owner, record }), put)
+  }
+}
+
+// Claims can name this function's calls, and can't name those of `put`.
+fn put_in_checkpoint(saved: [u8], put: fn([u8])) { put(saved) }

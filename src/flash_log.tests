@@ -34,6 +34,50 @@ test "a checkpoint keeps each owner's latest record" {
   expect Fs.files.values().sum(contents => contents.size) < 6 * 6000
 }
 
+type Owner = engine | brakes | dash
+type Revision = Int where 1 <= it <= 4
+
+// Two records with one revision differ in `fill`. A few large ones bring on a checkpoint.
+data Arrival { owner: Owner, revision: Revision, fill: u8, is_large: Bool }
+
+type Arrivals = List<Arrival> where it.size <= 8
+type Sessions = List<Arrivals> where it.size <= 4
+
+test "each power-on finds just what a plain map has, whatever the checkpoints" (
+  sessions: Sessions,
+) {
+  var expected = Map<Text, Record>()
+  for arrivals in sessions {
+    (opened, recovered) = open("body")
+    var log = opened, store = recovered
+    expect store.held == expected
+    for arrival in arrivals {
+      value = "{arrival.fill}".repeat(if arrival.is_large { 9000 } else { 1 })
+      entry = Entry {
+        owner: arrival.owner.name,
+        record: record(1, arrival.revision, "map={value}"),
+      }
+
+      with Flash = edit log { store.keep(entry) }
+      if arrival.revision >= (expected.get(entry.owner)?.version.revision else 0) {
+        expected[entry.owner] = entry.record
+      }
+    }
+
+    _ = take log
+    Disk.restart(Sim.below(9))
+  }
+
+  expect open("body").1.held == expected
+}
+
+test "a log with an entry that can't be read doesn't open" {
+  var log = wal.open_blocking("body", "records", _ => true)
+  log.append([0xff])
+  _ = take log
+  expect open("body") fails _
+}
+
 test "what was kept survives a power cut at any change to the disk" {
   changes_before_cut = each(0..=64)
   Disk.power_loss_after = changes_before_cut

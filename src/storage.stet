@@ -7,6 +7,8 @@ pub data Entry { owner: Text, record: Record }
 
 pub Entry is Bytes
 
+claim every entry: Entry { bytes.try_decode<Entry>(bytes.encode(entry)) == entry }
+
 pub port Flash {
   // Once this returns, the entry survives a power cycle. If it fails, the entry may or may not.
   write(entry: Entry) keeps fails error.Error
