@@ -39,8 +39,8 @@ pub data Message { from: Text, to: Text, body: Body }
 pub type Node {
   pub readonly part: Part,
   pub readonly store: Store,
-  acks: Map<Text, Version> = Map(),    // by neighbour
-  offers: Map<Text, Record?> = Map(),  // by neighbour, and none if it has no copy
+  acks: Map<Text, Version> = Map(),                 // by neighbour
+  pub readonly offers: Map<Text, Record?> = Map(),  // by neighbour, and none if it has no copy
 }
 
 pub fn Node.start(take part: Part, take store: Store) -> Node {
