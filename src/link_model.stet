@@ -16,10 +16,26 @@ pub type Link {
   pub readonly holder: Module,
   pub readonly to_owner: List<Body> = [],
   pub readonly to_holder: List<Body> = [],
+  pub readonly acknowledged: List<Version> = [],  // by the part that's the holder now
+  pub readonly inherited: List<Version> = [],     // acknowledged by the holder's predecessors
+  pub readonly promised: List<Version> = [],      // `acknowledged`, when the owner was replaced
 }
+  // Rule 1 of NOTES.md: the holder never goes back on an acknowledgment.
+  claim every version in @acknowledged { @holder.node.store.has_at_least(@name(), version) }
+
+  // Nor does its replacement, once that has a copy at all.
+  claim if @holder.node.store.held.get(@name()) is some(record) {
+    every version in @inherited { record.version >= version }
+  }
+
+  // The rest are what makes those true.
   claim @is_wired()
   claim @owner_keeps_its_generation()
   claim @all_copies_were_issued()
+  claim every body in @to_owner { is_current_or_old(body, @holder, @owner) }
+  claim every body in @to_holder { is_current_or_old(body, @owner, @holder) }
+  claim every version in @inherited { @first_copy_will_reach(version) }
+  claim every version in @promised { @vote_will_reach(version) }
 
 spec fn Link.name(self) -> Text { @owner.node.part.name }
 
@@ -63,6 +79,41 @@ spec fn Link.all_copies_were_issued(self) -> Bool {
     }
 }
 
+// No message is from or for a part that has yet to be fitted.
+spec fn is_current_or_old(body: Body, sender: Module, receiver: Module) -> Bool {
+  match body {
+    :request(generation) => generation <= sender.node.part.generation
+    :offer(offer) => offer.generation <= receiver.node.part.generation
+    :update(_) | :ack(_) => true
+  }
+}
+
+// Says whether all that the holder could take its first copy from is at least this new.
+spec fn Link.first_copy_will_reach(self, version: Version) -> Bool {
+  has_reached(@owner, version)
+    and (every entry in @holder.saved {
+      if entry.owner == @name() { entry.record.version >= version }
+    })
+    and every body in @to_holder {
+      if body is :offer(offer) and offer.generation == @holder.node.part.generation {
+        if offer.own_record is some(record) { record.version >= version }
+      }
+    }
+}
+
+// Says whether all that could be the holder's vote in a rebuild is at least this new.
+spec fn Link.vote_will_reach(self, version: Version) -> Bool {
+  @holder.node.store.has_at_least(@name(), version)
+    and (every body in @to_owner {
+      if body is :offer(offer) and offer.generation == @owner.node.part.generation {
+        offer.backup is some(record) and record.version >= version
+      }
+    })
+    and if @owner.node.offers.get(@holder.node.part.name) is some(backup) {
+      backup is some(record) and record.version >= version
+    }
+}
+
 // Starts as a vehicle leaves the factory, where the owner's record is at its first version in both.
 pub fn Link.new(owner: Part, owner_saved: [Entry], holder: Part, holder_saved: [Entry]) -> Link {
   proved require are_linked(owner, holder)
@@ -86,7 +137,9 @@ pub fn Link.deliver_to_owner(edit self, index: Size, choice: FlashChoice) {
 pub fn Link.deliver_to_holder(edit self, index: Size, choice: FlashChoice) {
   body = @to_holder.get(index) else return
   message = Message { from: @owner.node.part.name, to: @holder.node.part.name, body }
-  if @holder.receive(message, choice) is some(reply) { @to_owner.push(reply) }
+  reply = @holder.receive(message, choice) else return
+  if reply is :ack(version) { @acknowledged.push(version) }
+  @to_owner.push(reply)
 }
 
 // These two deliver a message from any other module.
@@ -119,6 +172,15 @@ pub fn Link.change_holder(edit self, values: Map<Text, Text>, choice: FlashChoic
 }
 
 pub fn Link.rebuild_owner(edit self, choice: FlashChoice) -> Rebuild? {
+  // Rule 6 of NOTES.md: it draws on a copy, and on none that's older than the holder had
+  // acknowledged when the owner was replaced.
+  claim if result is some(rebuild) {
+    every version in @promised {
+      not rebuild.sources.is_empty()
+        and every backup in rebuild.sources { backup.record.version >= version }
+    }
+  }
+
   // The rebuilt record is newer than the holder's copy, and than the one that it offered.
   claim if result is some(rebuild) {
     @owner.node.store.held.get(@name()) is some(issued)
@@ -137,10 +199,16 @@ pub fn Link.power_cycle_owner(edit self) { @owner.power_cycle() }
 
 pub fn Link.power_cycle_holder(edit self) { @holder.power_cycle() }
 
-pub fn Link.replace_owner(edit self, generation: Int) { @owner = replacement(@owner, generation) }
+pub fn Link.replace_owner(edit self, generation: Int) {
+  @owner = replacement(@owner, generation)
+  @promised = @acknowledged
+}
 
 pub fn Link.replace_holder(edit self, generation: Int) {
   @holder = replacement(@holder, generation)
+  @inherited.append(@acknowledged)
+  @acknowledged = []
+  @promised = []
 }
 
 fn replacement(earlier: Module, generation: Int) -> Module {
@@ -154,5 +222,7 @@ pub fn Link.damage_copy(edit self, take fields: Map<Text, Text>, choice: FlashCh
   from = copy @owner.node.part.name
   version = @holder.node.store.held.get(from)?.version else return
   message = Message { from, to: @holder.node.part.name, body: :update(Record { version, fields }) }
-  if @holder.receive(message, choice) is some(reply) { @to_owner.push(reply) }
+  reply = @holder.receive(message, choice) else return
+  if reply is :ack(stored) { @acknowledged.push(stored) }
+  @to_owner.push(reply)
 }

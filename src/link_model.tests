@@ -31,3 +31,16 @@ test "a change reaches the holder, and comes back to a replacement under a highe
   link.exchange()
   expect link.holder.node.store.held["engine"] == record(5, 1, "trim=2")
 }
+
+test "what the holder acknowledged is promised to a new owner, and inherited by a new holder" {
+  var link = factory_link()
+  link.change_owner(Map.of_pairs([("trim", "2")]), :appends)
+  link.exchange()
+  expect link.acknowledged == [version(1, 2)]
+
+  link.replace_owner(2)
+  expect link.promised == [version(1, 2)]
+
+  link.replace_holder(2)
+  expect (link.acknowledged, link.promised, link.inherited) == ([], [], [version(1, 2)])
+}

@@ -235,6 +235,16 @@ pub fn Node.rebuild_if_ready(edit self) -> Rebuild? {
       and record.fields == rebuild.fields
   }
 
+  // It never draws on a copy that's older than another which a neighbour offered.
+  claim if succeeds and result is some(rebuild) {
+    every holder in @part.neighbours {
+      if @offers.get(holder) is some(some(offered)) {
+        not rebuild.sources.is_empty()
+          and every backup in rebuild.sources { backup.record.version >= offered.version }
+      }
+    }
+  }
+
   // It's saved as this part's first version, which is above any copy of an earlier part's record.
   claim if succeeds and result is not none {
     @has_written_own_record()

@@ -37,6 +37,7 @@ fn majority(voters: [Backup], field: Text) -> Text? {
 pub fn rebuild(field_names: [Text], offered: [Backup]) -> Rebuild {
   // Every copy of the newest version votes, once, and no other copy does.
   claim identical(result.sources, offered.filter(backup => is_newest(backup, offered)))
+  claim result.sources.is_empty() == offered.is_empty()
 
   // A field has a value exactly when a strict majority holds that value.
   claim every field, value in result.fields { has_majority(result.sources, field, value) }
