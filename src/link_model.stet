@@ -28,7 +28,15 @@ pub type Link {
     every version in @inherited { record.version >= version }
   }
 
+  // The owner never sends two different records under one version.
+  claim every a in @to_holder {
+    every b in @to_holder { agree(a.senders_record(), b.senders_record()) }
+  }
+
   // The rest are what makes those true.
+  claim every body in @to_holder {
+    agree(body.senders_record(), @owner.node.store.held.get(@name()))
+  }
   claim @is_wired()
   claim @owner_keeps_its_generation()
   claim @all_copies_were_issued()
@@ -38,6 +46,10 @@ pub type Link {
   claim every version in @promised { @vote_will_reach(version) }
 
 spec fn Link.name(self) -> Text { @owner.node.part.name }
+
+spec fn agree(a: Record?, b: Record?) -> Bool {
+  if a is some(first) and b is some(second) and first.version == second.version { first == second }
+}
 
 spec fn Link.is_wired(self) -> Bool { are_linked(@owner.node.part, @holder.node.part) }
 

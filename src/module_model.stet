@@ -36,12 +36,25 @@ pub type Module { pub readonly node: Node, pub readonly saved: List<Entry> }
     }
   }
 
+  claim if @node.store.held.get(@node.part.name) is some(own) {
+    if not @node.part.neighbours.has(@node.part.name) {
+      storage.is_last_of_its_version(@saved, @node.part.name, own)
+    }
+  }
+
 pub fn Module.new(take part: Part, take saved: List<Entry>) -> Module {
   Module { node: Node.start(part, Store.recover(saved)), saved }
 }
 
 pub fn Module.power_cycle(edit self) {
   claim @node.store.is_not_behind(old @node.store)
+
+  // Its own record only comes back different if a write of a newer one was cut short.
+  claim if (old @node).store.held.get(@node.part.name) is some(own) {
+    @node.part.neighbours.has(@node.part.name)
+      or @node.store.held.get(@node.part.name) == own
+      or @node.store.has_newer_than(@node.part.name, own.version)
+  }
 
   self = Module.new(@node.part, @saved)
 }

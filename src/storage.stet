@@ -38,6 +38,15 @@ fn merged(held: Map<Text, Record>, entry: Entry) -> Record {
   if held.get(entry.owner) is some(record) { merge(record, entry.record) } else { entry.record }
 }
 
+// Says whether the record is among the entries, and no later one of its owner has its version.
+pub spec fn is_last_of_its_version(entries: [Entry], owner: Text, record: Record) -> Bool {
+  any at, entry in entries {
+    entry.owner == owner and entry.record == record and every later in at + 1..entries.size {
+      entries[later].owner != owner or entries[later].record.version != record.version
+    }
+  }
+}
+
 // Makes the store that a module starts with, from the entries in its flash.
 pub fn Store.recover(entries: [Entry]) -> Store {
   claim every entry in entries { result.has_at_least(entry.owner, entry.record.version) }
@@ -45,15 +54,16 @@ pub fn Store.recover(entries: [Entry]) -> Store {
     any entry in entries { entry.owner == owner and entry.record == record }
   }
 
+  // A repair isn't undone, and a failed write doesn't displace the one that followed it.
+  claim every owner, record in result.held { is_last_of_its_version(entries, owner, record) }
+
   var held = Map<Text, Record>()
   for done, entry in entries {
     invariant every earlier in entries[..done] {
       held.get(earlier.owner) is some(record) and record.version >= earlier.record.version
     }
 
-    invariant every owner, record in held {
-      any earlier in entries[..done] { earlier.owner == owner and earlier.record == record }
-    }
+    invariant every owner, record in held { is_last_of_its_version(entries[..done], owner, record) }
 
     adopt(edit held, entry)
   }
