@@ -83,35 +83,71 @@ fn observe(car: Vehicle) {
 }
 
 // Incidents come faster than messages do, so that old messages reach new parts.
-fn busy_vehicle(seed: Int, incidents: u32) -> Vehicle {
-  plan = scenario.parse(design)
+fn busy_vehicle(seed: Int, modules: Str = design, conditions: Conditions = bad_network) -> Vehicle {
+  plan = scenario.parse(modules)
   var rng = random.stream(seed, 1)
-  events = random_events.generate(plan, incidents, rng.between(5, 60), edit rng)
-  Vehicle.new(Scenario { ..plan, events }, bad_network, seed, "car")
+  events = random_events.generate(plan, 30, rng.between(5, 60), edit rng)
+  Vehicle.new(Scenario { ..plan, events }, conditions, seed, "car")
 }
 
-test "no module falls below a version that it acknowledged" {
-  set_time_limit(120s)
-  var car = busy_vehicle(each(0..20), 30)
+// Links each module after the first to some earlier ones, which `choose` picks by their numbers.
+fn design_of(size: Int, choose: fn(Int) -> List<Int>) -> Text {
+  var text = ""
+  for number in 0..size {
+    text.add("module m{number} variant=V{number} trim=1\n")
+    if number == 0 { continue }
+    for earlier in choose(number) { text.add("link m{number} m{earlier}\n") }
+  }
+
+  text
+}
+
+// Each shape of vehicle comes with each kind of network, as the seed goes from 0 to 23.
+fn varied_vehicle(seed: Int) -> Vehicle {
+  var rng = random.stream(seed, 2)
+  modules = match seed % 6 {
+    0 => design_of(2, _ => [0])  // a pair
+    1 => design_of(5, number => [number - 1])  // a chain
+    2 => design_of(5, number => [number - 1, if number == 4 { 0 } else { number - 1 }])  // a ring
+    3 => design_of(7, _ => [0])  // a star
+    4 => design_of(5, number => List.filled_by(number, earlier => earlier))  // all linked
+    else => design_of(8, number => [rng.below(number), rng.below(number)])
+  }
+
+  networks = [
+    Conditions {},
+    bad_network,
+    Conditions { loss: 60, max_delay: 10 },
+    Conditions { duplicates: 100, max_delay: 200 },  // Messages outlast several incidents.
+  ]
+
+  busy_vehicle(seed, modules, networks[seed / 6 % networks.size])
+}
+
+fn expect_word_kept(take car: Vehicle) {
   always(
     () => Monitor.has_kept_its_word(),
     () => {
       while car.step() { observe(car) }
     },
   )
+}
+
+test "no module falls below a version that it acknowledged" {
+  set_time_limit(120s)
+  expect_word_kept(busy_vehicle(each(0..20)))
+}
+
+test "no module falls below a version that it acknowledged, in any shape of vehicle" {
+  set_time_limit(120s)
+  expect_word_kept(varied_vehicle(each(0..24)))
 }
 
 // The engine's changes overtake each other, so older ones are still on their way to the new body.
 test "no replacement falls below a version that its predecessor acknowledged" {
   changes = List.filled_by(10, time => "\nat {time} set engine trim={time}").join("")
   plan = scenario.parse("{design}{changes}\nat {each(15, 20, 30)} replace body")
-  var car = Vehicle.new(plan, bad_network, each(0..5), "car")
-  always(
-    () => Monitor.has_kept_its_word(),
-    () => {
-      while car.step() { observe(car) }
-    },
-  )
+  expect_word_kept(Vehicle.new(plan, bad_network, each(0..5), "car"))
 }
 
 test "what was acknowledged survives a failing disk, and then a power cut to the whole vehicle" {
@@ -138,9 +174,8 @@ test "what was acknowledged survives a failing disk, and then a power cut to the
 
 fn is_damaged(value: Str) -> Bool { value.starts_with("damaged") }
 
-test "every copy is of a record that its owner issued, and all are current in the end" {
-  set_time_limit(120s)
-  var car = busy_vehicle(each(20..40), 30), issued = Map<(Text, Version), Record>()
+fn expect_true_copies(take car: Vehicle) {
+  var issued = Map<(Text, Version), Record>()
   loop {
     for name, fitted in car.boards {
       own = fitted.held(name) else continue
@@ -163,6 +198,16 @@ test "every copy is of a record that its owner issued, and all are current in th
   }
 }
 
+test "every copy is of a record that its owner issued, and all are current in the end" {
+  set_time_limit(120s)
+  expect_true_copies(busy_vehicle(each(20..40)))
+}
+
+test "copies are true, and current in the end, in any shape of vehicle" {
+  set_time_limit(120s)
+  expect_true_copies(varied_vehicle(each(24..48)))
+}
+
 // What a neighbour of a replaced module had acknowledged at that moment.
 data Promise { holder: Text, generation: Int, version: Version }
 
@@ -174,9 +219,9 @@ fn promises_to(car: Vehicle, owner: Text) -> List<Promise> {
   })
 }
 
-test "a rebuild is as new as anything that a surviving neighbour had acknowledged" {
-  set_time_limit(120s)
-  var car = busy_vehicle(each(40..60), 30), promises = Map<Text, List<Promise>>(), seen = 0
+// Returns how many promises were checked.
+fn expect_promises_kept(take car: Vehicle) -> Int {
+  var promises = Map<Text, List<Promise>>(), seen = 0, checked = 0
   while car.step() {
     observe(car)
     for note in car.history[seen..] {
@@ -185,9 +230,34 @@ test "a rebuild is as new as anything that a surviving neighbour had acknowledge
       for promise in promises[note.name] {
         if car.boards[promise.holder].part.generation != promise.generation { continue }
         expect rebuild.sources.first() is some(source) and source.record.version >= promise.version
+        checked += 1
       }
     }
 
     seen = car.history.size
   }
+
+  checked
+}
+
+test "a rebuild is as new as anything that a surviving neighbour had acknowledged" {
+  set_time_limit(120s)
+  _ = expect_promises_kept(busy_vehicle(each(40..60)))
+}
+
+test "a rebuild is as new as what was acknowledged, in any shape of vehicle" {
+  set_time_limit(120s)
+  _ = expect_promises_kept(varied_vehicle(each(48..72)))
+}
+
+// Each part is changed and replaced so soon that offers to it may still be on their way.
+test "a rebuild doesn't draw on a late offer to its predecessor" {
+  set_time_limit(120s)
+  incidents = List.filled_by(
+    40,
+    number => "at {250 * number} replace m0\nat {250 * number + 150} set m0 trim={number}\n",
+  )
+  plan = scenario.parse(design_of(2, _ => [0]) + incidents.join(""))
+  car = Vehicle.new(plan, Conditions { duplicates: 100, max_delay: 200 }, each(0..8), "car")
+  expect expect_promises_kept(car) > 0
 }
