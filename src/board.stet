@@ -73,6 +73,12 @@ pub fn Board.held(self, owner: Text) -> Record? {
 pub fn Board.is_on(self) -> Bool { @running is not none }
 
 pub fn Board.power_on(edit self) {
+  claim before flash_log.open(folder) { identical(folder, old @folder) }
+  claim before Node.start(part, store) {
+    identical(part, old @part)
+      and any flash_log.open(_) returned opened { identical(store, opened.1) }
+  }
+
   if @is_on() { return }
   (log, store) = flash_log.open(@folder)
   @running = Running { node: Node.start(@part, store), flash: PoweredFlash { log } }
@@ -82,6 +88,9 @@ pub fn Board.power_off(edit self) { @running = none }
 
 // Swaps the part for a blank one, which is off.
 pub fn Board.replace(edit self) {
+  claim if succeeds { @part.generation > old @part.generation and @running is none }
+  claim identical(@part, Part { ..old @part, generation: @part.generation })
+
   @power_off()
   io.remove_tree(@folder)
   @part.generation += 1
@@ -108,6 +117,16 @@ pub type Input = change(values: Map<Text, Text>) | message(Message)
 
 // A board that's off does nothing.
 pub fn Board.react(edit self, input: Input) -> Reaction {
+  // A reply is always the node's own, and none gets out once the power has failed.
+  claim if succeeds and result.reply is some(body) {
+    @running is not none and any Node.receive(_, _) returned reply { reply == body }
+  }
+
+  // No rebuild goes unreported, even if the power fails just after it's saved.
+  claim if succeeds {
+    every Node.rebuild_if_ready(_) returned rebuild { result.rebuild == rebuild }
+  }
+
   edit running = @running else return Reaction {}
   var reaction = Reaction {}
   with Flash = edit running.flash { run_node(edit running.node, input, edit reaction) } catch e {

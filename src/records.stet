@@ -9,6 +9,12 @@ pub data Version { generation: Int, revision: Int }
 pub Version is Ordered
 pub Version is Bytes
 
+// Every other claim about versions relies on this order.
+pub proof fn generation_outranks_revision(a: Version, b: Version) {
+  claim (a < b)
+    == (a.generation < b.generation or (a.generation == b.generation and a.revision < b.revision))
+}
+
 pub Version is Shown {
   fn text(self) -> Text { "{@generation}.{@revision}" }
 }

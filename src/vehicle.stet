@@ -140,6 +140,17 @@ fn Vehicle.note(edit self, name: Text, take outcome: Outcome) {
 }
 
 fn Vehicle.feed(edit self, name: Text, input: Input) {
+  // Each rebuild goes into the history, which the report is made from.
+  claim if succeeds {
+    every Board.react(_, _) returned reaction {
+      if reaction.rebuild is some(rebuild) {
+        any note in @history {
+          note.name == name and note.outcome is :rebuilt(noted, _) and noted == rebuild
+        }
+      }
+    }
+  }
+
   reaction = @boards[name].react(input)
   if input is :message(message) and reaction.reply is some(body) {
     @network.send(@now, Message { from: name, to: message.from, body })

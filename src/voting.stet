@@ -38,6 +38,7 @@ pub fn rebuild(field_names: [Text], offered: [Backup]) -> Rebuild {
   // Every copy of the newest version votes, once, and no other copy does.
   claim identical(result.sources, offered.filter(backup => is_newest(backup, offered)))
   claim result.sources.is_empty() == offered.is_empty()
+  claim identical(result.outdated, offered.filter(backup => not is_newest(backup, offered)))
 
   // A field has a value exactly when a strict majority holds that value.
   claim every field, value in result.fields { has_majority(result.sources, field, value) }
@@ -48,6 +49,8 @@ pub fn rebuild(field_names: [Text], offered: [Backup]) -> Rebuild {
   }
 
   claim every field in field_names { result.undecided.has(field) == not result.fields.has(field) }
+  claim every field in result.undecided { field_names.has(field) }
+  claim every field, _ in result.fields { field_names.has(field) }
 
   // Nothing is made up or brought back: each value is in a copy that no offered copy is newer than.
   claim every field, value in result.fields {
