@@ -56,6 +56,96 @@ test "an undecided field is reported with each copy's value" with scenarios {
   })
 }
 
+type Value = red | green | blue
+
+const field_names: List<Text> = ["variant", "trim", "roof"]
+
+// What one neighbour's copy of the engine holds. An outdated one has missed the engine's change.
+data Voter { values: [Value; 3], is_outdated: Bool }
+
+type Voters = List<Voter> where 1 <= it.size <= 6
+
+// The engine is replaced at 40 ms, when neighbour n0 has the first of these copies, and so on.
+fn scenario_for(voters: Voters) -> Text {
+  var text = "module engine variant=EU trim=1 roof=fixed\nat 20 set engine trim=2\n"
+  for number, voter in voters {
+    text.add("module n{number} x=1\nlink engine n{number}\n")
+    values = List.filled_by(3, at => "{field_names[at]}={voter.values[at].name}").join(" ")
+    text.add("at {if voter.is_outdated { 10 } else { 30 }} damage n{number} engine {values}\n")
+    text.add("at {if voter.is_outdated { 15 } else { 35 }} off n{number}\nat 50 on n{number}\n")
+  }
+
+  text + "at 40 replace engine\n"
+}
+
+test "the report, the log and the exit code agree with a plain count" (voters: Voters)
+    with scenarios {
+  is_all_outdated = voters.all(voter => voter.is_outdated)
+  numbers = List.filled_by(voters.size, number => number)
+  newest = numbers.filter(number => is_all_outdated or not voters[number].is_outdated)
+  older = numbers.filter(number => not newest.has(number))
+  version = if is_all_outdated { "1.1" } else { "1.2" }
+
+  var lines: List<Text> = ["drew on: {newest.map(n => "n{n} ({version})").join(", ")}"]
+  if not older.is_empty() {
+    lines.push("too old: {older.map(n => "n{n} (1.1)").join(", ")}")
+  }
+
+  sources = newest.map(n => "n{n}@{version}").join(" ")
+  var log = "info: rebuilt module=\"engine\" at_ms=50 sources=\"{sources}\"\n"
+  var undecided = List<Text>()
+  for at, field in field_names {
+    votes = newest.map(n => voters[n].values[at])
+    if Value.all.first_where(value => votes.count(vote => vote == value) > votes.size / 2)
+        is some(winner) {
+      count = votes.count(vote => vote == winner)
+      lines.push("decided: {field}={winner.name} ({count} of {votes.size})")
+    } else {
+      held = newest.map(n => "n{n} has {voters[n].values[at].name}").join(", ")
+      undecided.push("undecided: {field} ({held})")
+      log.add("warn: undecided module=\"engine\" at_ms=50 field=\"{field}\"\n")
+    }
+  }
+
+  with_tool(() => {
+    result = run_command("- {perfect_network}", input: scenario_for(voters))
+    details = (lines + undecided).map(line => "{" ".repeat(14)}{line}\n").join("")
+    expect result.stdout.contains("engine rebuilt its configuration, as version 2.1\n{details}\n")
+    expect result.stderr == log
+    expect result.exit_code == if undecided.is_empty() { 0 } else { 1 }
+  })
+}
+
+test "each rebuild is reported under the version that it's issued as" with scenarios {
+  with_tool(() => {
+    result = run_events("at 10 replace engine\nat 20 replace engine")
+    expect result.stdout.contains("10 ms  engine rebuilt its configuration, as version 2.1\n")
+    expect result.stdout.contains("20 ms  engine rebuilt its configuration, as version 3.1\n")
+  })
+}
+
+test "an event that's skipped or called off is reported with the reason" with scenarios {
+  with_tool(() => {
+    result = run_events("""
+      at 1 on body
+      at 2 off body before-write
+      at 3 on body
+      at 4 off engine
+      at 5 off engine after-write
+      at 6 replace body
+      at 7 damage body engine trim=9
+      """)
+    expect result.stdout.lines().first_items(6).map(line => line.trim()) == [
+      "1 ms  body wasn't powered on, since it's on",
+      "3 ms  body kept its power, since it had no update to store",
+      "4 ms  engine was powered off",
+      "5 ms  engine wasn't powered off, since it's off",
+      "6 ms  body was replaced with a blank module",
+      "7 ms  body wasn't given a damaged copy, since it has no copy yet",
+    ]
+  })
+}
+
 test "a module whose copies are all gone has every field undecided" with scenarios {
   with_tool(() => {
     result = run_events("at 10 replace engine\nat 10 replace body")

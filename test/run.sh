@@ -36,6 +36,9 @@ expect_text out usage
 
 expect_exit 3 env TMPDIR="$PWD/missing" "$PROGRAM" "$workshop"
 
+expect_exit 3 sh -c '"$PROGRAM" "$1" > /dev/full' sh "$workshop"
+expect_text err 'the report was lost'
+
 # 124 is timeout's own code. The run would take far longer than this.
 expect_exit 124 timeout 2 "$PROGRAM" "$workshop" --random 200000
 expect_text err 'the run was interrupted'
