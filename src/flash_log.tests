@@ -78,6 +78,20 @@ test "a log with an entry that can't be read doesn't open" {
   expect open("body") fails _
 }
 
+test "a log doesn't open while there's no room to make what it read durable" {
+  var kept = Map<Text, Int>()
+  Disk.power_loss_after = 30  // A log that was closed properly needs no room to open.
+  expect keep_revisions(edit kept) fails _
+  expect not kept.is_empty()
+
+  Disk.restart(0)
+  Disk.fullness = :full
+  expect open("body") fails e and "{e}".contains("no room to recover")
+
+  Disk.fullness = :not_full
+  expect_recovered(kept)
+}
+
 test "what was kept survives a power cut at any change to the disk" {
   changes_before_cut = each(0..=64)
   Disk.power_loss_after = changes_before_cut
