@@ -42,6 +42,9 @@ pub type Node {
   acks: Map<Text, Version> = Map(),                 // by neighbour
   pub readonly offers: Map<Text, Record?> = Map(),  // by neighbour, and none if it has no copy
 }
+  claim every method {
+    @store.is_not_behind(old @store) and identical(@part, old @part)
+  }
 
 pub fn Node.start(take part: Part, take store: Store) -> Node {
   claim identical(result.part, old part) and identical(result.store, old store)

@@ -33,9 +33,22 @@ pub Invalid is Shown {
 
 data BadLine { problem: Text }
 
+// Each link goes both ways, and joins two different modules. link_model.stet relies on that.
+pub spec fn has_mutual_links(modules: Map<Text, Design>) -> Bool {
+  every name, design in modules {
+    every other in design.neighbours {
+      other != name and modules.get(other) is some(neighbour) and neighbour.neighbours.has(name)
+    }
+  }
+}
+
 pub fn parse(text: Str) -> Scenario {
+  claim if succeeds { has_mutual_links(result.modules) }
+
   var scenario = Scenario {}
   for index, line in text.lines() {
+    invariant has_mutual_links(scenario.modules)
+
     scenario.add_line(line.cut('#').0.words().list()) catch e {
       fail Invalid { line: index + 1, problem: e.problem }
     }
@@ -55,6 +68,8 @@ pub fn parse(text: Str) -> Scenario {
 }
 
 fn Scenario.add_line(edit self, words: [Str]) {
+  claim if has_mutual_links(old @modules) { has_mutual_links(@modules) }
+
   // Names and values are printed in the report.
   if words.any(word => word.chars.any(c => c.is_unsafe_to_print())) {
     fail BadLine { problem: "there's a control character" }
@@ -87,6 +102,8 @@ fn Scenario.design(self, name: Str) -> read Design {
 }
 
 fn Scenario.link(edit self, name: Str, other: Str) {
+  claim if has_mutual_links(old @modules) { has_mutual_links(@modules) }
+
   _ = @design(name)
   _ = @design(other)
   if name == other {

@@ -27,6 +27,20 @@ fn Vehicle.rebuilds(self) -> List<Rebuild> {
   @history.filter_map(note => if note.outcome is :rebuilt(rebuild, _) { rebuild } else { none })
 }
 
+// The proofs in link_model.stet start from this state.
+test "a vehicle leaves the factory with each record and each backup at its owner's first version" {
+  plan = scenario.parse(three_neighbours + "link body dash")
+  car = Vehicle.new(plan, Conditions {}, 1, "car")
+  for holder, design in plan.modules {
+    expect car.boards[holder].part.neighbours == design.neighbours
+    for owner, original in plan.modules {
+      first = Record { version: car.boards[owner].part.first_version(), fields: original.fields }
+      is_held = owner == holder or design.neighbours.has(owner)
+      expect car.held(holder, owner) == if is_held { first } else { none }
+    }
+  }
+}
+
 test "a replaced module gets back its last change, and its copies of its neighbours" {
   car = run(
     "at 0 set engine trim=2\nat 0 set body doors=4\nat 1000 replace engine",
