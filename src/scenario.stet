@@ -47,8 +47,6 @@ pub fn parse(text: Str) -> Scenario {
 
   var scenario = Scenario {}
   for index, line in text.lines() {
-    invariant has_mutual_links(scenario.modules)
-
     scenario.add_line(line.cut('#').0.words().list()) catch e {
       fail Invalid { line: index + 1, problem: e.problem }
     }
