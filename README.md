@@ -50,14 +50,35 @@ A scenario is a file, or `-` for standard input. Words are separated by spaces, 
 
 ## What's proved
 
+Of each module:
+
 - Merging two records gives one of them, whole, and never the lower version.
 - No message, change or rebuild lowers a version that a running module holds.
-- A module only acknowledges a version that it holds, and only holds a record from a message after writing it to flash. If it has a copy of a neighbour and its flash works, it acknowledges every update from that neighbour.
-- Of the records that are read from flash at power-on, a module starts with the newest for each owner, whole.
-- A blank module rebuilds when every neighbour has answered, and not before. Just the offered copies of the newest version vote, once each. A field gets a value exactly when a strict majority of those hold it, and is otherwise listed as undecided.
+- All that a module stores from a message is that message's record, whole, under its sender's name. It's written to flash before it's held, and only a version that's held is acknowledged. If a module has a copy of a neighbour and its flash works, it acknowledges every update from that neighbour.
+- A neighbour's request is answered with just the copy that's held of that neighbour, and the module's own record.
+- A change has the next version and the given values, and keeps the other fields. It's written to flash first, and if that fails, the running module is as it was.
+- A blank module rebuilds when every neighbour has answered, and not before. Just the offered copies of the newest version vote, once each. A field gets a value exactly when a strict majority of those hold it, and is otherwise listed as undecided. The module saves just those values, as its generation's first version.
+- Of the records that are read from flash at power-on, a module starts with the newest for each owner, whole. Of two with one version, it has the later.
+- What's put in a checkpoint of the flash's log is every record that the module holds, and nothing else. A record's bytes read back as that record.
+
+Of any two neighbours in a vehicle of any size, after any changes, damaged copies, failed writes, power cycles and replacements, and however messages are lost, duplicated or delayed:
+
+- A module never goes back to a version older than one it has acknowledged, even after a power cycle. Nor is a replacement's copy ever older than what its predecessors acknowledged.
+- A rebuild draws on nothing older than what a surviving neighbour had acknowledged when the module was replaced. If it had acknowledged anything, the rebuild does draw on a copy.
+- A rebuilt record has a higher version than each neighbour's copy, and than each copy that it drew on.
+- A module never sends a neighbour two different records of its own under one version.
+
+### Where the proofs stop
+
+- The proofs about two neighbours run the real rules in a model, src/link_model.stet, which lists all that can happen to them. A new kind of event, or a new way for a module to change, has to be added there. The model takes it that each replacement is given a higher generation, and that the network neither makes up nor alters a message.
+- They also use a model of the flash, in src/module_model.stet: a write that returns is kept, one that fails is kept whole or not at all, and a compaction happens whole or not at all.
+- The proofs about the real flash end at its calls of server/wal, and at the function that server/wal supplies to fill a checkpoint.
+- Nothing is proved about whether a module ever gets its answers, or about the program never panicking. Indexes and overflow are checked at run time where the compiler can't rule them out.
 
 ## What's only tested
 
-- That flash gives back what was written, after a power cut at any point, a failing disk or a compaction. Rule 1 of NOTES.md rests on this across a power cycle, and is also checked at every step of random runs.
-- Whatever takes several modules: a replacement never holds an older copy than its predecessor acknowledged, a rebuild is as new as anything that a surviving neighbour had acknowledged, and all copies are of the current version once the network is quiet and every module is on.
-- The simulation that drives the modules, reading scenarios, the report and the log.
+- That the real flash behaves like its model, and gives back what was written after a power cut at any change to the disk, a failing disk or a checkpoint.
+- That the simulation starts where the model does, and does nothing that the model can't. The rules about acknowledgments and rebuilds are checked at every step of random runs, on vehicles of two to eight modules in several shapes, and on four kinds of network.
+- That all copies are of the current version once the network is quiet and every module is on.
+- Reading scenarios, apart from a proof that each link goes both ways between two different modules.
+- The report, the log and the exit code, which are compared with a plain count of the votes on generated copies.
