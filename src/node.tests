@@ -128,12 +128,13 @@ test "a repeated offer doesn't get a second vote" {
   expect engine.own_record() == record(2, 1, "variant=EU")
 }
 
-test "a neighbour's later answer replaces its earlier one, even if it has no copy by then" {
+test "a neighbour's newer copy isn't displaced by an answer with an older one, or with none" {
   var engine = blank_engine()
   _ = engine.hear("body", offer(record(1, 2, "variant=EU trim=2")))
-  _ = engine.hear("body", offer(none))
+  _ = engine.hear("body", each(offer(record(1, 1, "variant=EU trim=1")), offer(none)))
   _ = engine.hear("dash", offer(record(1, 1, "variant=EU trim=1")))
-  expect engine.rebuild_if_ready()?.sources.map(backup => backup.holder) == ["dash"]
+  expect engine.rebuild_if_ready()?.sources.map(backup => backup.holder) == ["body"]
+  expect engine.own_record() == record(2, 1, "variant=EU trim=2")
 }
 
 test "if no neighbour has a copy, every field is undecided" {

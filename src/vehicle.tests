@@ -69,6 +69,23 @@ test "a rebuild waits for the only neighbour with the newest copy, which kept it
   expect car.held("engine", "engine") == record(2, 1, "variant=EU trim=2")
 }
 
+// Only the body has the engine's change. It's waiting for the brakes when it offers that, so it has
+// no record of its own to give, and the engine asks again once the next body has rebuilt.
+test "a copy that was offered still counts after its holder is replaced and answers again" {
+  car = run("""
+    link body brakes
+    at 10 off dash
+    at 10 off brakes
+    at 20 set engine trim=2
+    at 30 replace body
+    at 40 replace engine
+    at 50 replace body
+    at 60 on brakes
+    at 70 on dash
+    """)
+  expect car.held("engine", "engine") == record(2, 1, "variant=EU trim=2")
+}
+
 test "a run ends though a neighbour stays off, and the blank module stays blank" {
   car = run("at 0 off body\nat 10 replace engine", bad_network)
   expect car.held("engine", "engine") is none
