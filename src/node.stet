@@ -43,8 +43,19 @@ pub type Node {
   pub readonly offers: Map<Text, Record?> = Map(),  // by neighbour, and none if it has no copy
 }
   claim every method {
-    @store.is_not_behind(old @store) and identical(@part, old @part)
+    @store.is_not_behind(old @store) and @forgets_no_offer(old self) and identical(@part, old @part)
   }
+
+spec fn Node.has_offer_of_at_least(self, holder: Text, version: Version) -> Bool {
+  @offers.get(holder) is some(some(record)) and record.version >= version
+}
+
+// A copy that was offered only ever gives way to one that's at least as new.
+spec fn Node.forgets_no_offer(self, earlier: Node) -> Bool {
+  every holder, backup in earlier.offers {
+    if backup is some(record) { @has_offer_of_at_least(holder, record.version) }
+  }
+}
 
 pub fn Node.start(take part: Part, take store: Store) -> Node {
   claim identical(result.part, old part) and identical(result.store, old store)
@@ -178,6 +189,7 @@ pub fn Node.receive(edit self, message: Message) -> Body? {
   }
 
   claim every holder, _ in old @offers { @offers.has(holder) }
+  claim @forgets_no_offer(old self)
 
   // A vote only ever comes from its own neighbour's answer to this part.
   claim every holder, backup in @offers {

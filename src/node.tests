@@ -137,6 +137,31 @@ test "a neighbour's newer copy isn't displaced by an answer with an older one, o
   expect engine.own_record() == record(2, 1, "variant=EU trim=2")
 }
 
+type Neighbour = body | dash
+type Revision = Int where 1 <= it <= 3
+
+// An answer with no revision has no copy. Each copy's trim is its revision.
+data Answer { from: Neighbour, revision: Revision? }
+
+test "a rebuild has the newest version that was offered, whatever the order of the answers" (
+  answers: List<Answer>,
+) {
+  var engine = blank_engine()
+  for neighbour in Neighbour.all { _ = engine.hear(neighbour.name, offer(none)) }
+  for answer in answers {
+    backup = answer.revision.map(revision => record(1, revision, "trim={revision}"))
+    _ = engine.hear(answer.from.name, offer(backup))
+  }
+
+  newest = answers.filter_map(answer => answer.revision).max()
+  voters = Neighbour.all.filter(
+    from => newest is not none and answers.has(Answer { from, revision: newest })
+  )
+  rebuild = engine.rebuild_if_ready() else panic("every neighbour has answered")
+  expect rebuild.sources.map(backup => backup.holder) == voters.map(voter => "{voter.name}")
+  expect rebuild.fields.get("trim") == newest.map(revision => "{revision}")
+}
+
 test "if no neighbour has a copy, every field is undecided" {
   var engine = blank_engine()
   for neighbour in ["body", "dash"] { _ = engine.hear(neighbour, offer(none)) }
