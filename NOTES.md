@@ -21,7 +21,7 @@
 - Of two records with one version, the one that arrives later is kept. So an owner that sends its record again repairs a damaged copy.
 - A rebuilt configuration is issued as a new version, which replaces the neighbours' copies. If a field was undecided, the values that they disagreed on are then only in the report.
 - An undecided field has no value until it's set, and later rebuilds report it as undecided too. A copy that has no value for a field still counts toward the total in that field's vote.
-- If a neighbour answers a blank module twice, the answer that arrives later is its vote. So if that neighbour is replaced in between, the copy that it first offered may not count.
+- If a neighbour answers a blank module more than once, its vote is the newest copy in any of its answers, even if it has been replaced since. A blank module that loses power forgets the answers, and asks again.
 - A blank module knows its fields' names and its neighbours. If no neighbour has a copy, it rebuilds with every field undecided.
 - A replacement gets its copies of its neighbours from their answers to its own requests. It doesn't store or acknowledge a neighbour's update before that, since the update could be an old one.
 - An event that can't happen, such as a change to a module that's off or blank, is noted in the report and skipped. Events with the same time happen in the order that they're written in.

@@ -1,6 +1,6 @@
 // The rules that each module follows. A node knows nothing of the network or the time: its driver
 // delivers its messages, and sends whatever `unanswered` returns, again and again.
-import ./records { Record, Version }
+import ./records { Record, Version, merge }
 import ./storage { Entry, Flash, Store }
 import ./voting { Backup, Rebuild }
 
@@ -183,9 +183,13 @@ pub fn Node.receive(edit self, message: Message) -> Body? {
     (old @acks).get(holder) == version or (holder == message.from and message.body == :ack(version))
   }
 
-  // Each neighbour's answer to this part is kept for the vote.
+  // Each neighbour's answer to this part is kept for the vote, unless it has offered a newer copy.
   claim if succeeds and message.body is :offer(offer) and offer.generation == @part.generation {
-    if @part.neighbours.has(message.from) { @offers.get(message.from) == some(offer.backup) }
+    if @part.neighbours.has(message.from) {
+      @offers.get(message.from) == some(offer.backup)
+        or (@offers.get(message.from) is some(some(kept))
+          and if offer.backup is some(backup) { backup.version < kept.version })
+    }
   }
 
   claim every holder, _ in old @offers { @offers.has(holder) }
@@ -214,7 +218,7 @@ pub fn Node.receive(edit self, message: Message) -> Body? {
       // The neighbour may think that its record is backed up here already, and never send it again.
       // So it's stored before the offer counts.
       reply = offer.own_record.map(record => @store_copy(message.from, record))
-      @offers[message.from] = offer.backup
+      @count_answer(message.from, offer.backup)
       reply
     }
     :ack(version) => {
@@ -228,6 +232,14 @@ pub fn Node.receive(edit self, message: Message) -> Body? {
 fn Node.store_copy(edit self, owner: Text, record: Record) -> Body {
   @store.keep(Entry { owner, record })
   :ack(@store.held[owner].version)
+}
+
+// A neighbour's answers may overtake each other, or be followed by its blank replacement's. So its
+// vote is the newest copy in any of them.
+fn Node.count_answer(edit self, holder: Text, backup: Record?) {
+  edit vote = @offers.get_or_insert(holder, none)
+  offered = backup else return
+  vote = if vote is some(earlier) { merge(earlier, offered) } else { offered }
 }
 
 // Rebuilds a blank module's configuration if every neighbour has answered. The outcome is issued as
