@@ -116,6 +116,30 @@ test "the report, the log and the exit code agree with a plain count" (voters: V
   })
 }
 
+// The logging library cuts a value short at 1,000 bytes, unless it's told otherwise.
+test "the log names every source of a gateway that has many neighbours" with scenarios {
+  units = List.filled_by(60, number => "control_unit_{number}")
+  links = units.map(unit => "module {unit} x=1\nlink gateway {unit}\n").join("")
+  sources = units.map(unit => "{unit}@1.1").join(" ")
+  with_tool(() => {
+    result =
+      run_command("- {perfect_network}", input: "module gateway x=1\n{links}at 10 replace gateway")
+    expect result.stderr == "info: rebuilt module=\"gateway\" at_ms=10 sources=\"{sources}\"\n"
+  })
+}
+
+test "the log gives a long name whole" with scenarios {
+  name = "m".repeat(1500)
+  field = "f".repeat(1500)
+  with_tool(() => {
+    result = run_events(
+      "module {name} {field}=1\nlink {name} body\nat 10 replace {name}\nat 10 replace body"
+    )
+    expect result.stderr.contains("info: rebuilt module=\"{name}\" at_ms=10 sources=\"\"\n")
+    expect result.stderr.contains("warn: undecided module=\"{name}\" at_ms=10 field=\"{field}\"\n")
+  })
+}
+
 test "each rebuild is reported under the version that it's issued as" with scenarios {
   with_tool(() => {
     result = run_events("at 10 replace engine\nat 20 replace engine")
