@@ -1,6 +1,7 @@
 // Runs a scenario on simulated modules, a step at a time. Times are in milliseconds.
 import logging
 import random
+import system { LogField, LogRecord }
 import ./board { Board, Input }
 import ./network { Conditions, Network }
 import ./node { Message, Part }
@@ -167,10 +168,17 @@ fn Vehicle.feed(edit self, name: Text, input: Input) {
 
 fn log_rebuild(time: Int, name: Str, rebuild: Rebuild) {
   sources = rebuild.sources.map(backup => "{backup.holder}@{backup.record.version}").join(" ")
-  logging.info("rebuilt", [("module", "{name}"), ("at_ms", "{time}"), ("sources", "{sources}")])
+  module = LogField.text("module", name)
+  at = LogField.number("at_ms", time)
+  log_in_full(:info, "rebuilt", [module, at, LogField.text("sources", sources)])
   for field in rebuild.undecided {
-    logging.warn("undecided", [("module", "{name}"), ("at_ms", "{time}"), ("field", "{field}")])
+    log_in_full(:warn, "undecided", [module, at, LogField.text("field", field)])
   }
+}
+
+// `logging.log` would cut each value short at 1,000 bytes, and a gateway's sources take more.
+fn log_in_full(level: logging.Level, message: LogLine, fields: [LogField]) {
+  Log.record(LogRecord(message, level, fields, max_text_bytes: Size.largest()))
 }
 
 // The timer stops once there's nothing to send, which is how a run comes to an end.
