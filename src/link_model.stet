@@ -229,12 +229,22 @@ fn replacement(earlier: Module, generation: Int) -> Module {
   Module.new(Part { ..copy earlier.node.part, generation }, [])
 }
 
-// The holder's copy is given damaged fields, as in a scenario.
-pub fn Link.damage_copy(edit self, take fields: Map<Text, Text>, choice: FlashChoice) {
-  from = copy @owner.node.part.name
-  version = @holder.node.store.held.get(from)?.version else return
-  message = Message { from, to: @holder.node.part.name, body: :update(Record { version, fields }) }
+// A copy is given damaged fields, as in a scenario, where its owner seems to send it again.
+fn garbled_update(from: Module, to: Module, take fields: Map<Text, Text>) -> Message? {
+  name = from.node.part.name
+  version = try to.node.store.held.get(name)?.version
+  Message { from: name, to: to.node.part.name, body: :update(Record { version, fields }) }
+}
+
+pub fn Link.damage_holder(edit self, take fields: Map<Text, Text>, choice: FlashChoice) {
+  message = garbled_update(@owner, @holder, fields) else return
   reply = @holder.receive(message, choice) else return
   if reply is :ack(stored) { @acknowledged.push(stored) }
   @to_owner.push(reply)
+}
+
+// The owner keeps a copy of the holder too.
+pub fn Link.damage_owner(edit self, take fields: Map<Text, Text>, choice: FlashChoice) {
+  message = garbled_update(@holder, @owner, fields) else return
+  if @owner.receive(message, choice) is some(reply) { @to_holder.push(reply) }
 }

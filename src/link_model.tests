@@ -44,3 +44,13 @@ test "what the holder acknowledged is promised to a new owner, and inherited by 
   link.replace_holder(2)
   expect (link.acknowledged, link.promised, link.inherited) == ([], [], [version(1, 2)])
 }
+
+test "each module's copy of the other can be damaged, and its own record stays as it was" {
+  var link = factory_link()
+  link.damage_holder(Map.of_pairs([("trim", "8")]), :appends)
+  link.damage_owner(Map.of_pairs([("trim", "9")]), :appends)
+  expect link.holder.node.store.held
+    == Map.of_pairs([("engine", record(1, 1, "trim=8")), ("body", record(1, 1, "trim=1"))])
+  expect link.owner.node.store.held
+    == Map.of_pairs([("engine", record(1, 1, "trim=1")), ("body", record(1, 1, "trim=9"))])
+}
