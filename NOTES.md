@@ -3,6 +3,7 @@
 ## Open questions about the spec
 - **Who votes?** SPEC.md says both "majority among the newest versions offered" and "a strict majority of the offered copies". They differ when one neighbour has version 3 and two still have version 2. Here only the copies of the newest version vote, since older ones would bring back a value that was replaced, and mix versions. So a single newest copy decides alone, even if it's damaged.
 - **How long does a blank module wait?** Until every neighbour has answered, since a silent one may hold the only copy of the newest version. So a neighbour that stays off holds up the rebuild until it's powered on or replaced.
+- **May a rebuild undo an update that arrived late?** A replaced part's last update may reach a neighbour after that neighbour has answered the blank module. The neighbour stores and acknowledges it, but the rebuild uses the answer, and its higher version then overwrites the update. So no version goes back, but the values do, and the report doesn't say so. A neighbour could refuse an earlier part's updates once it has answered. The change would still be lost, but never after being acknowledged.
 - **How does a replacement avoid reusing a version number?** Its predecessor's last update may still be on its way. Here each part is told its generation when it's fitted, which is higher than that of every earlier part in that place. The simulation counts them. A real vehicle would need a source for that number, such as the time of fitting.
 
 ## Rules that must always hold
@@ -17,12 +18,13 @@
 ## Other rules
 - A vehicle starts as it leaves the factory: every module is on, at version 1.1, with every backup in place.
 - A module sends its record to each neighbour until that neighbour acknowledges it, and again after each power-on. It repeats every `--delay` milliseconds, or 10 if that's more.
-- A change that no surviving neighbour has stored is lost with the module that made it.
+- A change that no neighbour offers to the replacement is lost with the module that made it.
 - Of two records with one version, the one that arrives later is kept. So an owner that sends its record again repairs a damaged copy.
 - A rebuilt configuration is issued as a new version, which replaces the neighbours' copies. If a field was undecided, the values that they disagreed on are then only in the report.
 - An undecided field has no value until it's set, and later rebuilds report it as undecided too. A copy that has no value for a field still counts toward the total in that field's vote.
 - If a neighbour answers a blank module more than once, its vote is the newest copy in any of its answers, even if it has been replaced since. A blank module that loses power forgets the answers, and asks again.
 - A blank module knows its fields' names and its neighbours. If no neighbour has a copy, it rebuilds with every field undecided.
 - A replacement gets its copies of its neighbours from their answers to its own requests. It doesn't store or acknowledge a neighbour's update before that, since the update could be an old one.
+- In a scenario, `#` starts a comment even inside a word, so `part=AB#12` is read as `part=AB`.
 - An event that can't happen, such as a change to a module that's off or blank, is noted in the report and skipped. Events with the same time happen in the order that they're written in.
 - A run ends when its events are over, and no module has anything left to send to one that's on.

@@ -57,14 +57,15 @@ Of each module:
 - All that a module stores from a message is that message's record, whole, under its sender's name. It's written to flash before it's held, and only a version that's held is acknowledged. If a module has a copy of a neighbour and its flash works, it acknowledges every update from that neighbour.
 - A neighbour's request is answered with just the copy that's held of that neighbour, and the module's own record.
 - A change has the next version and the given values, and keeps the other fields. It's written to flash first, and if that fails, the running module is as it was.
-- A blank module rebuilds when every neighbour has answered, and not before. Just the offered copies of the newest version vote, once each. A field gets a value exactly when a strict majority of those hold it, and is otherwise listed as undecided. The module saves just those values, as its generation's first version.
-- Of the records that are read from flash at power-on, a module starts with the newest for each owner, whole. Of two with one version, it has the later.
+- A blank module can rebuild once every neighbour has answered, and not before. It draws on nothing older than any copy that it has accepted in an answer since it was powered on, whatever order the answers came in.
+- In a rebuild, just the copies of the newest version vote, and each neighbour has one vote. A field gets a value exactly when a strict majority of those hold it, and is otherwise listed as undecided. The module saves just those values, as its generation's first version.
+- Of the records that it's given from flash at power-on, a module starts with the newest for each owner, whole. Of two with one version, it has the later.
 - What's put in a checkpoint of the flash's log is every record that the module holds, and nothing else. A record's bytes read back as that record.
 
 Of any two neighbours in a vehicle of any size, after any changes, damaged copies, failed writes, power cycles and replacements, and however messages are lost, duplicated or delayed:
 
 - A module never goes back to a version older than one it has acknowledged, even after a power cycle. Nor is a replacement's copy ever older than what its predecessors acknowledged.
-- A rebuild draws on nothing older than what a surviving neighbour had acknowledged when the module was replaced. If it had acknowledged anything, the rebuild does draw on a copy.
+- A rebuild draws on nothing older than what a surviving neighbour had acknowledged when the module was replaced. If it had acknowledged anything, the rebuild does draw on a copy. An update that was still on its way then may be lost, even if it's acknowledged afterward (see NOTES.md).
 - A rebuilt record has a higher version than each neighbour's copy, and than each copy that it drew on.
 - A module never sends a neighbour two different records of its own under one version.
 
@@ -78,7 +79,8 @@ Of any two neighbours in a vehicle of any size, after any changes, damaged copie
 ## What's only tested
 
 - That the real flash behaves like its model, and gives back what was written after a power cut at any change to the disk, a failing disk or a checkpoint.
-- That the simulation starts where the model does, and does nothing that the model can't. The rules about acknowledgments and rebuilds are checked at every step of random runs, on vehicles of two to eight modules in several shapes, and on four kinds of network.
+- That every record read from the flash at power-on is passed on to the module.
+- That the simulation starts where the model does, does nothing that the model can't, and has a blank module rebuild as soon as it can. The rules about acknowledgments and rebuilds are checked at every step of random runs, on vehicles of two to eight modules in several shapes, and on four kinds of network.
 - That all copies are of the current version once the network is quiet and every module is on.
 - Reading scenarios, apart from a proof that each link goes both ways between two different modules.
 - The report, the log and the exit code, which are compared with a plain count of the votes on generated copies.
