@@ -1,5 +1,6 @@
 // These tests run the real main on a simulated machine.
 import server/scenarios { CommandResult, run_command }
+import ./scenario { Event }
 
 const three_modules = """
   module engine variant=EU trim=1
@@ -309,6 +310,7 @@ test "a wrong value doesn't count at the end once a change has made it right" wi
 type Value = red | green | blue
 
 const field_names: List<Text> = ["variant", "trim", "roof"]
+const values_after_change: List<Value> = [:red, :green, :blue]
 
 // What one neighbour's copy of the engine holds. An outdated one has missed the engine's change.
 data Voter { values: [Value; 3], is_outdated: Bool }
@@ -317,7 +319,7 @@ type Voters = List<Voter> where 1 <= it.size <= 6
 
 // The engine is replaced at 40 ms, when neighbour n0 has the first of these copies, and so on.
 fn scenario_for(voters: Voters) -> Text {
-  var text = "module engine variant=EU trim=1 roof=fixed\nat 20 set engine trim=2\n"
+  var text = "module engine variant=red trim=red roof=blue\nat 20 set engine trim=green\n"
   for number, voter in voters {
     text.add("module n{number} x=1\nlink engine n{number}\n")
     values = List.filled_by(3, at => "{field_names[at]}={voter.values[at].name}").join(" ")
@@ -343,13 +345,17 @@ test "the report, the log and the exit code agree with a plain count" (voters: V
 
   sources = newest.map(n => "n{n}@{version}").join(" ")
   var log = "info: rebuilt module=\"engine\" at_ms=50 sources=\"{sources}\"\n"
-  var undecided = List<Text>()
+  var undecided = List<Text>(), wrong = List<Text>(), wrong_log = ""
   for at, field in field_names {
     votes = newest.map(n => voters[n].values[at])
     if Value.all.first_where(value => votes.count(vote => vote == value) > votes.size / 2)
         is some(winner) {
       count = votes.count(vote => vote == winner)
       lines.push("decided: {field}={winner.name} ({count} of {votes.size})")
+      if winner != values_after_change[at] {
+        wrong.push("wrong: {field}={winner.name} (should be {values_after_change[at].name})")
+        wrong_log.add("warn: wrong module=\"engine\" at_ms=50 field=\"{field}\"\n")
+      }
     } else {
       held = newest.map(n => "n{n} has {voters[n].values[at].name}").join(", ")
       undecided.push("undecided: {field} ({held})")
@@ -359,11 +365,146 @@ test "the report, the log and the exit code agree with a plain count" (voters: V
 
   with_tool(() => {
     result = run_command("- {perfect_network}", input: scenario_for(voters))
-    details = (lines + undecided).map(line => "{" ".repeat(14)}{line}\n").join("")
+    details = (lines + undecided + wrong).map(line => "{" ".repeat(14)}{line}\n").join("")
     expect result.stdout.contains("engine rebuilt its configuration, as version 2.1\n{details}\n")
-    expect result.stderr == log
-    expect result.exit_code == if undecided.is_empty() { 0 } else { 1 }
+    expect result.stderr == log + wrong_log
+    expect result.exit_code == if undecided.is_empty() and wrong.is_empty() { 0 } else { 1 }
   })
+}
+
+// A plain model of the right values, which follows a report from its top.
+type Audit {
+  right: Map<Text, Map<Text, Text>>,  // by module, and then by field
+  changes_left: List<Event>,
+  warnings: List<Text> = [],  // what the log should have said so far
+}
+
+// Returns each word of the form FIELD=VALUE.
+fn values_in(text: Str) -> Map<Text, Text> {
+  var values = Map<Text, Text>()
+  for word in text.words() {
+    if word.cut('=') is (field, some(value)) { values[field] = value }
+  }
+
+  values
+}
+
+fn Audit.wrong_fields(self, name: Text, values: Map<Text, Text>) -> List<Text> {
+  @right[name].keys().filter(field => values.has(field) and values[field] != @right[name][field])
+}
+
+// `lines` is what the report says of one event or rebuild.
+fn Audit.check_note(edit self, lines: [Text]) {
+  words = lines[0].words().list()
+  [time, "ms", name, ..] = words else panic("a note has a time and a name")
+  is_stored = lines[0].contains("changed to version")
+  is_skipped = lines[0].contains("wasn't changed") or lines[0].contains("just before storing")
+  next_change = @changes_left.find_where(event => "{event.time}" == time and event.name == name)
+  if (is_stored or is_skipped) and next_change is some(at) {
+    :set(values) = @changes_left.remove(at).action else panic("that's a change")
+    if is_stored {
+      for field, value in values { @right[name][field] = value }
+    }
+  }
+
+  decided = values_in(lines.filter(line => line.starts_with("decided:")).join(" "))
+  var expected = lines.filter(line => not line.starts_with("wrong:"))
+  for field in @wrong_fields(name, decided) {
+    expected.push("wrong: {field}={decided[field]} (should be {@right[name][field]})")
+    @warnings.push("warn: wrong module=\"{name}\" at_ms={time} field=\"{field}\"")
+  }
+
+  expect expected == lines
+}
+
+// Works out the right values from the scenario and the changes that the report shows, and checks
+// all that the report, the log and the exit code say about them.
+fn expect_true_verdicts(plan: Scenario, result: CommandResult) {
+  (history, some(rest)) = result.stdout.cut_text("At the end:\n") else panic("there's a report")
+  var notes = List<List<Text>>()
+  for line in history.lines() {
+    if line.contains(" ms  ") { notes.push([]) }
+    if not line.is_blank() { notes[notes.size - 1].push(line.trim()) }
+  }
+
+  var audit = Audit {
+    right: Map.of_pairs(plan.modules.map((name, design) => (name, design.fields))),
+    changes_left: plan.events.filter(event => event.action is :set(_)),
+  }
+
+  for lines in notes { audit.check_note(lines) }
+  logged = result.stderr.lines().filter(line => line.starts_with("warn: wrong"))
+  expect logged.join("\n") == audit.warnings.join("\n")
+
+  var is_all_right = true
+  for at, name in plan.modules.keys() {
+    row = rest.lines()[at]
+    wrong = audit.wrong_fields(name, values_in(row))
+    expect row.cut_text(" (wrong: ").1
+      == if wrong.is_empty() { none } else { "{wrong.join(", ")})" }
+    if values_in(row) != audit.right[name] { is_all_right = false }
+  }
+
+  expect result.exit_code == if is_all_right { 0 } else { 1 }
+}
+
+// The fields aren't in alphabetical order. a's copies can outvote each other, and d has just one.
+const four_modules = """
+  module a z=0 x=0 y=0
+  module b z=0 x=0 y=0
+  module c z=0 x=0 y=0
+  module d z=0 x=0 y=0
+  link a b c d
+  link b c
+
+  """
+
+// With so few values, a change or damage often happens to put a wrong one right.
+fn draw_events(count: Int, edit rng: random.Rng) -> Text {
+  var text = "", time = 0
+  for _ in 0..count {
+    time += rng.between(1, 40)
+    name = ["a", "a", "b", "d"][rng.below(4)]
+    neighbour = if name == "a" { ["b", "c", "d"][rng.below(3)] } else { "a" }
+    values = ["x={rng.below(3)}", "y={rng.below(3)} z={rng.below(3)}"][rng.below(2)]
+    action = match rng.below(12) {
+      0..=2 => "set {name} {values}"
+      3..=4 => "damage {neighbour} {name} {values}"
+      5..=6 => "replace {name}"
+      7 => "off {name} {["", "before-write", "after-write"][rng.below(3)]}"
+      8 => "off {name} after-write"
+      else => "on {name}"
+    }
+
+    text.add("at {time} {action}\n")
+  }
+
+  text
+}
+
+test "just the values that aren't right are called wrong, and exit 0 means that all are right"
+    with scenarios {
+  set_time_limit(120s)
+  seed = each(0..100)
+  var rng = random.new(seed)
+  input = four_modules + draw_events(1 + seed / 2, edit rng)
+  options = if seed % 2 == 0 { perfect_network } else { "--loss 30 --seed {seed}" }
+  with_tool(
+    () => expect_true_verdicts(scenario.parse(input), run_command("- {options}", input: input))
+  )
+}
+
+test "the changes that --random makes give right values too" with scenarios {
+  seed = each(0..10)
+  written = scenario.parse(four_modules)
+  var rng = random.stream(seed, 1)  // These are the incidents that `run_scenario` adds.
+  plan = Scenario { ..written, events: random_events.generate(written, 40, 150, edit rng) }
+  with_tool(
+    () => expect_true_verdicts(
+      plan,
+      run_command("- --random 40 --seed {seed}", input: four_modules),
+    )
+  )
 }
 
 // The logging library cuts a value short at 1,000 bytes, unless it's told otherwise.
