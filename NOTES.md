@@ -3,7 +3,7 @@
 ## Open questions about the spec
 - **Who votes?** SPEC.md says both "majority among the newest versions offered" and "a strict majority of the offered copies". They differ when one neighbour has version 3 and two still have version 2. Here only the copies of the newest version vote, since older ones would bring back a value that was replaced, and mix versions. So a single newest copy decides alone, even if it's damaged.
 - **How long does a blank module wait?** Until every neighbour has answered, since a silent one may hold the only copy of the newest version. So a neighbour that stays off holds up the rebuild until it's powered on or replaced.
-- **May a rebuild undo an update that arrived late?** A replaced part's last update may reach a neighbour after that neighbour has answered the blank module. The neighbour stores and acknowledges it, but the rebuild uses the answer, and its higher version then overwrites the update. So no version goes back, but the values do, and the report doesn't say so. A neighbour could refuse an earlier part's updates once it has answered. The change would still be lost, but never after being acknowledged.
+- **May a rebuild undo an update that arrived late?** A replaced part's last update may reach a neighbour after that neighbour has answered the blank module. The neighbour stores and acknowledges it, but the rebuild uses the answer, and its higher version then overwrites the update. So no version goes back, but the values do, which the report shows as wrong. A neighbour could refuse an earlier part's updates once it has answered. The change would still be lost, but never after being acknowledged.
 - **How does a replacement avoid reusing a version number?** Its predecessor's last update may still be on its way. Here each part is told its generation when it's fitted, which is higher than that of every earlier part in that place. The simulation counts them. A real vehicle would need a source for that number, such as the time of fitting.
 
 ## Rules that must always hold
@@ -14,6 +14,8 @@
 5. Merging two records keeps the one with the higher version, whole. Fields of different versions are never mixed.
 6. A rebuild never draws on an older version than one that a neighbour still in the vehicle had acknowledged when the module was replaced.
 7. A module never sends two different records of its own under one version, and a rebuilt record has a higher version than every copy of its predecessors' records.
+8. Exit code 0 means that every module ends with the right value in every field.
+9. No right value is ever called wrong, and no module's decision depends on the simulation's knowledge of right values.
 
 ## Other rules
 - A vehicle starts as it leaves the factory: every module is on, at version 1.1, with every backup in place.
@@ -23,6 +25,9 @@
 - A rebuilt configuration is issued as a new version, which replaces the neighbours' copies. If a field was undecided, the values that they disagreed on are then only in the report.
 - An undecided field has no value until it's set, and later rebuilds report it as undecided too. A copy that has no value for a field still counts toward the total in that field's vote.
 - If a neighbour answers a blank module more than once, its vote is the newest copy in any of its answers, even if it has been replaced since. A blank module that loses power forgets the answers, and asks again.
+- A `set` that's skipped or cut `before-write` leaves the right values as they were. One that's cut `after-write`, or made by `--random`, alters those of the fields that it names. Rebuilds and damage never alter them.
+- Wrong values are listed in the order of the `module` line, after any undecided fields. An undecided field is never also wrong. Each rebuild that carries a wrong value forward reports it again.
+- At the end, just a module's own configuration is judged, whether it's on or off. A wrong value that has since been put right doesn't count, and nor does a damaged copy that a neighbour holds.
 - A blank module knows its fields' names and its neighbours. If no neighbour has a copy, it rebuilds with every field undecided.
 - A replacement gets its copies of its neighbours from their answers to its own requests. It doesn't store or acknowledge a neighbour's update before that, since the update could be an old one.
 - In a scenario, `#` starts a comment even inside a word, so `part=AB#12` is read as `part=AB`.

@@ -20,6 +20,8 @@ The report goes to standard output, and a log of the rebuilds to standard error.
 
 Version 2.1 is the first record of the second part that has been fitted in that place.
 
+A rebuild can bring back a value that's out of date or damaged. The modules can't know that, but the simulation does. A field's *right value* is the one in its `module` line, until a change to that field is stored, which the report shows as `changed to version`. A rebuild's report ends with a line such as `wrong: x=old (should be new)` for each decided field that doesn't have its right value, and the log gets a warning for each. Under "At the end", a module that still holds such values gets `(wrong: x, y)`.
+
 | Option | What it sets | Default |
 |-|-|-|
 | `--loss PERCENT` | how many messages are lost, up to 99 | 10 |
@@ -28,7 +30,7 @@ Version 2.1 is the first record of the second part that has been fitted in that 
 | `--random N` | how many random changes, power cuts, damaged copies and replacements to add | 0 |
 | `--seed N` | the random choices, so that a run can be repeated | 1 |
 
-It exits with 0 if every module ends with all of its fields, 1 if one is still blank or has an undecided field, 2 for a bad scenario or option, and 3 if the disk or the output fails.
+It exits with 0 if every module ends with the right value in every field, 1 if one is still blank or has an undecided field or a wrong value, 2 for a bad scenario or option, and 3 if the disk or the output fails.
 
 Each module's flash memory is a real log in a temporary folder, which is removed afterward. A module keeps a few files open, so a vehicle of several hundred may need a higher `ulimit -n`.
 

@@ -77,7 +77,7 @@ fn run_and_report(plan: Scenario, options: Options) -> u8 {
     return io.report(3, "peer-backup: the report was lost: {e}")
   }
 
-  if outcome.is_complete { 0 } else { 1 }
+  if outcome.is_all_right { 0 } else { 1 }
 }
 
 fn main() -> u8 {

@@ -2,15 +2,16 @@
 import unicode
 import ./board { Board }
 import ./records { Record, Version }
+import ./right_values { WrongValue, find_wrong }
 import ./scenario { Action }
 import ./vehicle { Note, Refusal, Vehicle }
 import ./voting { Backup, Rebuild }
 
-// `is_complete` says whether every module ended with a value in each of its fields.
-pub data Report { text: Text, is_complete: Bool }
+// `is_all_right` says whether every module ended with the right value in each of its fields.
+pub data Report { text: Text, is_all_right: Bool }
 
 pub fn describe(car: Vehicle) -> Report {
-  var text = "", is_complete = true
+  var text = "", is_all_right = true
   for note in car.history {
     text.add("{"{note.time}".pad_start(7)} ms  {note.name} {describe_outcome(note)}\n")
   }
@@ -18,8 +19,10 @@ pub fn describe(car: Vehicle) -> Report {
   var rows = List<List<Text>>()
   for name, fitted in car.boards {
     record = fitted.held(name)
-    if record?.fields.size != fitted.part.field_names.size { is_complete = false }
-    rows.push([name, if fitted.is_on() { "on" } else { "off" }] + describe_state(fitted, record))
+    right = car.right_values[name]
+    if record?.fields != right { is_all_right = false }
+    power = if fitted.is_on() { "on" } else { "off" }
+    rows.push([name, power] + describe_state(fitted, record, right))
   }
 
   if not text.is_empty() { text.add("\n") }
@@ -27,7 +30,7 @@ pub fn describe(car: Vehicle) -> Report {
 
   traffic = car.network.traffic
   text.add("Messages: {traffic.sent} sent, {traffic.lost} lost, {traffic.duplicated} duplicated\n")
-  Report { text, is_complete }
+  Report { text, is_all_right }
 }
 
 fn describe_outcome(note: Note) -> Text {
@@ -40,7 +43,7 @@ fn describe_outcome(note: Note) -> Text {
     :powered_on => "was powered on"
     :replaced => "was replaced with a blank module"
     :damaged(owner, version) => "was given a damaged copy of {owner} ({version})"
-    :rebuilt(rebuild, issued_as) => describe_rebuild(rebuild, issued_as)
+    :rebuilt(rebuild, issued_as, wrong) => describe_rebuild(rebuild, issued_as, wrong)
     :refused(action, refusal) => "wasn't {past_participle(action)}, since {reason(refusal)}"
   }
 }
@@ -60,7 +63,7 @@ table reason(refusal: Refusal) -> Str {
   :has_no_copy => "it has no copy yet"
 }
 
-fn describe_rebuild(rebuild: Rebuild, issued_as: Version) -> Text {
+fn describe_rebuild(rebuild: Rebuild, issued_as: Version, wrong: [WrongValue]) -> Text {
   var lines: List<Text> = ["rebuilt its configuration, as version {issued_as}"]
   if rebuild.sources.is_empty() {
     lines.push("drew on: nothing, since no neighbour had a copy")
@@ -88,6 +91,10 @@ fn describe_rebuild(rebuild: Rebuild, issued_as: Version) -> Text {
     )
   }
 
+  for found in wrong {
+    lines.push("wrong: {found.field}={found.value} (should be {found.right_value})")
+  }
+
   lines.join("\n" + " ".repeat(14))
 }
 
@@ -96,15 +103,17 @@ fn list_copies(backups: [Backup]) -> Text {
 }
 
 // Returns the cells for a module's version and its fields.
-fn describe_state(fitted: Board, record: Record?) -> List<Text> {
+fn describe_state(fitted: Board, record: Record?, right: Map<Text, Text>) -> List<Text> {
   own = record else {
     node = fitted.node() else return ["blank"]
     off = node.silent_neighbours().keys().join(", ")
     return ["blank", "waiting for {off}"]
   }
 
-  values = own.fields.map((field, value) => "{field}={value}")
+  var words = own.fields.map((field, value) => "{field}={value}")
   undecided = fitted.part.field_names.filter(field => not own.fields.has(field))
-  gaps: List<Text> = if undecided.is_empty() { [] } else { ["(undecided: {undecided.join(", ")})"] }
-  ["{own.version}", (values + gaps).join(" ")]
+  if not undecided.is_empty() { words.push("(undecided: {undecided.join(", ")})") }
+  wrong = find_wrong(own.fields, right).map(found => found.field)
+  if not wrong.is_empty() { words.push("(wrong: {wrong.join(", ")})") }
+  ["{own.version}", words.join(" ")]
 }

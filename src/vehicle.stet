@@ -6,6 +6,7 @@ import ./board { Board, Input }
 import ./network { Conditions, Network }
 import ./node { Message, Part }
 import ./records { Record, Version }
+import ./right_values { WrongValue, find_wrong }
 import ./scenario { Action, CutPoint, Event, Scenario }
 import ./storage { Entry }
 import ./voting { Rebuild }
@@ -22,13 +23,14 @@ pub type Outcome =
   | powered_on
   | replaced
   | damaged(owner: Text, Version)
-  | rebuilt(Rebuild, issued_as: Version)
+  | rebuilt(Rebuild, issued_as: Version, wrong: List<WrongValue>)
   | refused(Action, Refusal)
 
 pub data Note { time: Int, name: Text, outcome: Outcome }
 
 pub type Vehicle {
   pub readonly boards: Map<Text, Board>,
+  pub readonly right_values: Map<Text, Map<Text, Text>>,  // by module, and then by field
   pub readonly network: Network,
   pub readonly now: Int = 0,
   pub readonly history: List<Note> = [],
@@ -63,6 +65,7 @@ pub fn Vehicle.new(plan: Scenario, conditions: Conditions, seed: Int, folder: Pa
 
   Vehicle {
     boards,
+    right_values: Map.of_pairs(plan.modules.map((name, design) => (name, design.fields))),
     network: Network.new(conditions, random.new(seed)),
     upcoming: plan.events.sorted_by(event => event.time).reversed(),
   }
@@ -146,7 +149,7 @@ fn Vehicle.feed(edit self, name: Text, input: Input) {
     every Board.react(_, _) returned reaction {
       if reaction.rebuild is some(rebuild) {
         any note in @history {
-          note.name == name and note.outcome is :rebuilt(noted, _) and noted == rebuild
+          note.name == name and note.outcome is :rebuilt(noted, _, _) and noted == rebuild
         }
       }
     }
@@ -157,22 +160,31 @@ fn Vehicle.feed(edit self, name: Text, input: Input) {
     @network.send(@now, Message { from: name, to: message.from, body })
   }
 
-  if reaction.new_version is some(version) { @note(name, :changed(version)) }
+  if input is :change(values) and reaction.new_version is some(version) {
+    for field, value in values { @right_values[name][field] = value }
+    @note(name, :changed(version))
+  }
+
   if reaction.rebuild is some(rebuild) {
-    log_rebuild(@now, name, rebuild)
-    @note(name, :rebuilt(rebuild, @boards[name].part.first_version()))
+    wrong = find_wrong(rebuild.fields, @right_values[name])
+    log_rebuild(@now, name, rebuild, wrong)
+    @note(name, :rebuilt(rebuild, @boards[name].part.first_version(), wrong))
   }
 
   if reaction.cut is some(point) { @note(name, :lost_power(point)) }
 }
 
-fn log_rebuild(time: Int, name: Str, rebuild: Rebuild) {
+fn log_rebuild(time: Int, name: Str, rebuild: Rebuild, wrong: [WrongValue]) {
   sources = rebuild.sources.map(backup => "{backup.holder}@{backup.record.version}").join(" ")
   module = LogField.text("module", name)
   at = LogField.number("at_ms", time)
   log_in_full(:info, "rebuilt", [module, at, LogField.text("sources", sources)])
   for field in rebuild.undecided {
     log_in_full(:warn, "undecided", [module, at, LogField.text("field", field)])
+  }
+
+  for found in wrong {
+    log_in_full(:warn, "wrong", [module, at, LogField.text("field", found.field)])
   }
 }
 
