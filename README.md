@@ -71,6 +71,11 @@ Of any two neighbours in a vehicle of any size, after any changes, damaged copie
 - A rebuilt record has a higher version than each neighbour's copy, and than each copy that it drew on.
 - A module never sends a neighbour two different records of its own under one version.
 
+Of the simulation's verdict, given its right values:
+
+- A run only gets exit code 0 if the record that's fetched from each module at the end has just its right values.
+- The comparison that finds wrong values lists each field that has a value other than the right one, and no other field.
+
 ### Where the proofs stop
 
 - The proofs about two neighbours run the real rules in a model, src/link_model.stet, which lists all that can happen to them. A new kind of event, or a new way for a module to change, has to be added there. The model takes it that each replacement is given a higher generation, and that the network neither makes up nor alters a message.
@@ -85,4 +90,6 @@ Of any two neighbours in a vehicle of any size, after any changes, damaged copie
 - That the simulation starts where the model does, does nothing that the model can't, and has a blank module rebuild as soon as it can. The rules about acknowledgments and rebuilds are checked at every step of random runs, on vehicles of two to eight modules in several shapes, and on four kinds of network.
 - That all copies are of the current version once the network is quiet and every module is on.
 - Reading scenarios, apart from a proof that each link goes both ways between two different modules.
-- The report, the log and the exit code, which are compared with a plain count of the votes on generated copies.
+- That the simulation keeps track of the right values, and fetches a module's current record to compare with them, whether it's on or off.
+- That a run goes the same way whatever the simulation takes the right values to be.
+- The text of the report and the log, and exit codes other than 0. They're compared with a plain count of the votes on generated copies, and with a plain model of the right values on random runs.

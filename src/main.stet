@@ -67,6 +67,10 @@ fn run_scenario(written: Scenario, options: Options) -> Report {
 }
 
 fn run_and_report(plan: Scenario, options: Options) -> u8 {
+  claim if result == 0 {
+    any report.describe(_) returned outcome { outcome.is_all_right }
+  }
+
   outcome = run_scenario(plan, options) catch e {
     // A signal can make any file operation fail, which isn't the disk's fault.
     if tasks.is_canceled() { return io.report(3, "peer-backup: {Interrupted {}}") }

@@ -11,6 +11,22 @@ import ./voting { Backup, Rebuild }
 pub data Report { text: Text, is_all_right: Bool }
 
 pub fn describe(car: Vehicle) -> Report {
+  // All is right just if each module's own record, on or off, has its right values and no others.
+  claim if succeeds {
+    not result.is_all_right or every name, _ in car.boards {
+      any Board.held(fitted, owner) returned record {
+        identical(fitted, car.boards[name])
+          and owner == name
+          and record?.fields == car.right_values.get(name)
+      }
+    }
+  }
+
+  claim if succeeds {
+    result.is_all_right
+      or any Board.held(_, owner) returned record { record?.fields != car.right_values.get(owner) }
+  }
+
   var text = "", is_all_right = true
   for note in car.history {
     text.add("{"{note.time}".pad_start(7)} ms  {note.name} {describe_outcome(note)}\n")

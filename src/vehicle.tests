@@ -1,4 +1,5 @@
 import system { FakeDisk, FakeLog }
+import ./random_events
 import ./samples { record }
 import ./scenario
 
@@ -175,4 +176,33 @@ test "an undecided field stays undecided through later rebuilds, until it's set"
     """)
   expect car.rebuilds().map(rebuild => rebuild.undecided.size) == [1, 1, 0]
   expect car.held("engine", "engine") == record(4, 1, "variant=EU trim=2")
+}
+
+// Returns the history, without what it says of wrong values.
+fn Vehicle.decisions(self) -> List<Note> {
+  @history.map(note => {
+    :rebuilt(rebuild, version, _) = note.outcome else return note
+    Note { ..note, outcome: :rebuilt(rebuild, version, []) }
+  })
+}
+
+test "a run goes the same way whatever the simulation takes the right values to be" {
+  seed = each(0..10)
+  written = scenario.parse(three_neighbours)
+  var rng = random.stream(seed, 1)
+  plan = Scenario { ..written, events: random_events.generate(written, 40, 40, edit rng) }
+  var car = Vehicle.new(plan, bad_network, seed, "car")
+  var misled = Vehicle.new(plan, bad_network, seed, "misled")
+  while car.step() {
+    for name, design in plan.modules {
+      for field, _ in design.fields { misled.right_values[name][field] = "other" }
+    }
+
+    expect misled.step()
+    expect misled.network.in_flight() == car.network.in_flight()
+  }
+
+  expect not misled.step()
+  expect misled.history != car.history and misled.decisions() == car.decisions()
+  for name, _ in plan.modules { expect misled.held(name, name) == car.held(name, name) }
 }
