@@ -594,6 +594,47 @@ test "a seed decides the run" with scenarios {
   })
 }
 
+test "a # inside a value is kept, through a change and a rebuild" with scenarios {
+  input = """
+    # parts
+    module a part=AB#12 x=2 # x=3
+    module b y=1\t#y=2
+    link a b #c
+    at 100 set a x=#7
+    at 200 replace a
+    """
+
+  with_tool(() => {
+    result = run_command("- {perfect_network}", input: input)
+    expect result.exit_code == 0
+    expect result.stdout == """
+          100 ms  a changed to version 1.2
+          200 ms  a was replaced with a blank module
+          200 ms  a rebuilt its configuration, as version 2.1
+                    drew on: b (1.2)
+                    decided: part=AB#12 (1 of 1)
+                    decided: x=#7 (1 of 1)
+
+      At the end:
+      a  on  2.1  part=AB#12 x=#7
+      b  on  1.1  y=1
+
+      Messages: 11 sent, 0 lost, 0 duplicated
+
+      """
+  })
+}
+
+test "a # inside a name is part of that name" with scenarios {
+  with_tool(() => {
+    expect run_command("-", input: "module a x=1\nmodule b y=1\nlink a b\nat 100 off a#note\n")
+      == CommandResult {
+        exit_code: 2,
+        stderr: "peer-backup: line 4: no module a#note has been declared\n",
+      }
+  })
+}
+
 test "bad input exits with 2" with scenarios {
   with_tool(() => {
     expect run_events("at 1 off radio") == CommandResult {
