@@ -22,30 +22,97 @@ fn problem_with(line: Str) -> Text {
 }
 
 test problem_with {
-  "modul c"             => "line 4: expected module, link or at"
-  "module c"            => "line 4: expected module NAME FIELD=VALUE..."
-  "module x=1 y=2"      => "line 4: a module's name can't have = in it"
-  "module a x=1"        => "line 4: there's already a module a"
-  "module c x"          => "line 4: expected FIELD=VALUE, but found x"
-  "module c =1"         => "line 4: expected FIELD=VALUE, but found =1"
-  "module c x=1 x=2"    => "line 4: x is given twice"
-  "module c x=\u{1b}"   => "line 4: there's a control character"
-  "module c x=1"        => "c isn't linked to any module that could back it up"
-  "link a"              => "line 4: expected link NAME NEIGHBOUR..."
-  "link a a"            => "line 4: a can't be its own neighbour"
-  "link a c"            => "line 4: no module c has been declared"
-  "at 1 off"            => "line 4: expected at TIME ACTION NAME"
-  "at 1 off c"          => "line 4: no module c has been declared"
-  "at -1 off a"         => "line 4: the time has to be from 0 to 4294967295 milliseconds"
-  "at 4294967296 off a" => "line 4: the time has to be from 0 to 4294967295 milliseconds"
-  "at 4294967295 off a" => "none"
-  "at 1 set a"          => "line 4: expected set NAME FIELD=VALUE..."
-  "at 1 off a now"      => "line 4: expected off NAME [before-write|after-write]"
-  "at 1 melt a"         => "line 4: expected set, off, on, replace or damage"
-  "at 1 damage a b"     => "line 4: expected damage NAME OWNER FIELD=VALUE..."
-  "at 1 damage a a x=2" => "line 4: a isn't linked to a"
-  "at 1 damage a b x=2" => "line 4: that module has no field x"
-  "at 1 set a y=1"      => "line 4: that module has no field y"
+  "modul c"                 => "line 4: expected module, link or at"
+  "module c"                => "line 4: expected module NAME FIELD=VALUE..."
+  "module x=1 y=2"          => "line 4: a module's name can't have = in it"
+  "module a x=1"            => "line 4: there's already a module a"
+  "module c x"              => "line 4: expected FIELD=VALUE, but found x"
+  "module c =1"             => "line 4: expected FIELD=VALUE, but found =1"
+  "module c x=1 x=2"        => "line 4: x is given twice"
+  "module c x=\u{1b}"       => "line 4: there's a control character"
+  "module c x=1"            => "c isn't linked to any module that could back it up"
+  "link a"                  => "line 4: expected link NAME NEIGHBOUR..."
+  "link a a"                => "line 4: a can't be its own neighbour"
+  "link a c"                => "line 4: no module c has been declared"
+  "at 1 off"                => "line 4: expected at TIME ACTION NAME"
+  "at 1 off c"              => "line 4: no module c has been declared"
+  "at -1 off a"             => "line 4: the time has to be from 0 to 4294967295 milliseconds"
+  "at 4294967296 off a"     => "line 4: the time has to be from 0 to 4294967295 milliseconds"
+  "at 4294967295 off a"     => "none"
+  "at 1 set a"              => "line 4: expected set NAME FIELD=VALUE..."
+  "at 1 off a now"          => "line 4: expected off NAME [before-write|after-write]"
+  "at 1 melt a"             => "line 4: expected set, off, on, replace or damage"
+  "at 1 damage a b"         => "line 4: expected damage NAME OWNER FIELD=VALUE..."
+  "at 1 damage a a x=2"     => "line 4: a isn't linked to a"
+  "at 1 damage a b x=2"     => "line 4: that module has no field x"
+  "at 1#2 off a"            => "line 4: the time has to be from 0 to 4294967295 milliseconds"
+  "at 1 off a after-write#" => "line 4: expected off NAME [before-write|after-write]"
+  "at 1 set a y=1"          => "line 4: that module has no field y"
 }
 
 expect parse("# nothing") fails Invalid { line: none, .. }
+
+// What may follow the first character of a name or a value.
+table Piece | text: Str {
+  hash      | "#"
+  letter    | "b"
+  digit     | "1"
+  accent    | "é"
+  space     | "\u{a0}"  // a no-break space, which doesn't end a word
+  slashes   | "//"
+  quote     | "\""
+  escape    | "\\"
+}
+
+table Gap | text: Str {
+  space   | " "
+  tab     | "\t"
+  spaces  | "   "
+}
+
+fn spell(pieces: [Piece]) -> Text { pieces.map(piece => piece.text).join("") }
+
+// A comment may hold any text, including a line that would mean something.
+test "every word of every kind of line is read whole, and no comment is" (
+  name_end: List<Piece>,
+  field_end: List<Piece>,
+  value_start: Piece,
+  value_end: List<Piece>,
+  gap: Gap,
+  comment: Text?,
+) {
+  name = "m{spell(name_end)}"
+  field = "f{spell(field_end)}"
+  value = "{value_start.text}{spell(value_end)}"
+  lines = [
+    "",
+    "module {name} {field}={value} last=1",
+    "module other x=1",
+    "link other {name}",
+    "at 1 set {name} {field}={value}",
+    "at 2 damage other {name} {field}={value}",
+    "at 3 off {name} after-write",
+    "at 4 off {name}",
+    "at 5 on {name}",
+    "at 6 replace {name}",
+  ]
+
+  ending = comment.map(text => " #{text.replace("\n", " ")} at 7 on other") else ""
+  scenario = parse(lines.map(line => (line + ending).replace(" ", gap.text)).join("\n"))
+
+  values = Map.of_pairs([(field, value)])
+  expect scenario.modules.keys() == [name, "other"]
+  expect scenario.modules[name] == Design {
+    fields: Map.of_pairs([(field, value), ("last", "1")]),
+    neighbours: Set.of(["other"]),
+  }
+
+  expect scenario.events == [
+    Event { time: 1, name, action: :set(values) },
+    Event { time: 2, name: "other", action: :damage(name, values) },
+    Event { time: 3, name, action: :cut_power(:after_write) },
+    Event { time: 4, name, action: :power_off },
+    Event { time: 5, name, action: :power_on },
+    Event { time: 6, name, action: :replace },
+  ]
+}
