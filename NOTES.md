@@ -30,6 +30,5 @@
 - At the end, just a module's own configuration is judged, whether it's on or off. A wrong value that has since been put right doesn't count, and nor does a damaged copy that a neighbour holds.
 - A blank module knows its fields' names and its neighbours. If no neighbour has a copy, it rebuilds with every field undecided.
 - A replacement gets its copies of its neighbours from their answers to its own requests. It doesn't store or acknowledge a neighbour's update before that, since the update could be an old one.
-- In a scenario, `#` starts a comment even inside a word, so `part=AB#12` is read as `part=AB`.
 - An event that can't happen, such as a change to a module that's off or blank, is noted in the report and skipped. Events with the same time happen in the order that they're written in.
 - A run ends when its events are over, and no module has anything left to send to one that's on.

@@ -36,7 +36,7 @@ Each module's flash memory is a real log in a temporary folder, which is removed
 
 ## Scenarios
 
-A scenario is a file, or `-` for standard input. Words are separated by spaces, `#` starts a comment, and times are in simulated milliseconds. Declare a module or a link before the lines that use it.
+A scenario is a file, or `-` for standard input. Words are separated by spaces, and times are in simulated milliseconds. A `#` starts a comment only at the start of a word, so `part=AB#12` is read whole. Declare a module or a link before the lines that use it.
 
 | Line | Meaning |
 |-|-|

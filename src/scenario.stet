@@ -47,7 +47,9 @@ pub fn parse(text: Str) -> Scenario {
 
   var scenario = Scenario {}
   for index, line in text.lines() {
-    scenario.add_line(line.cut('#').0.words().list()) catch e {
+    words = line.words().list()
+    comment_start = words.find_where(word => word.starts_with("#")) else words.size
+    scenario.add_line(words[..comment_start]) catch e {
       fail Invalid { line: index + 1, problem: e.problem }
     }
   }
