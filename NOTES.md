@@ -7,7 +7,7 @@
 - **How does a replacement avoid reusing a version number?** Its predecessor's last update may still be on its way. Here each part is told its generation when it's fitted, which is higher than that of every earlier part in that place. The simulation counts them. A real vehicle would need a source for that number, such as the time of fitting.
 
 ## Rules that must always hold
-1. A module never goes back to a version older than one it has acknowledged, even after a power cycle.
+1. A module never goes back to a version older than one it has acknowledged, even after a power cycle, and however long its log is.
 2. A module stores a copy before it acknowledges it.
 3. A rebuilt field has the value that a strict majority of the newest offered copies hold.
 4. A field with no majority is reported as undecided, and never guessed.

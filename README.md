@@ -85,7 +85,7 @@ Of the simulation's verdict, given its right values:
 
 ## What's only tested
 
-- That the real flash behaves like its model, and gives back what was written after a power cut at any change to the disk, a failing disk or a checkpoint.
+- That the real flash behaves like its model, and gives back what was written after a power cut at any change to the disk, a failing disk or a checkpoint. Logs of small entries are read back at every length, up to a checkpoint and past it.
 - That every record read from the flash at power-on is passed on to the module.
 - That the simulation starts where the model does, does nothing that the model can't, and has a blank module rebuild as soon as it can. The rules about acknowledgments and rebuilds are checked at every step of random runs, on vehicles of two to eight modules in several shapes, and on four kinds of network.
 - That all copies are of the current version once the network is quiet and every module is on.

@@ -31,7 +31,7 @@ test "a checkpoint keeps each owner's latest record" {
   keep_revisions(edit kept)
   (_, store) = open("body")
   expect store.held == Map.of_pairs([("brakes", large_record(1)), ("engine", large_record(6))])
-  expect Fs.files.values().sum(contents => contents.size) < 6 * 6000
+  expect bytes_on_disk() < 6 * 6000
 }
 
 type Owner = engine | brakes | dash
@@ -69,6 +69,59 @@ test "each power-on finds just what a plain map has, whatever the checkpoints" (
   }
 
   expect open("body").1.held == expected
+}
+
+// What a long log is made of. Under `new_owners`, no entry makes up for the loss of another.
+type Filling = changes | repairs | owners_in_turn | new_owners
+
+fn small_entry(filling: Filling, number: Int) -> Entry {
+  match filling {
+    :changes => Entry { owner: "a", record: record(1, number, "x=1") }
+    :repairs => Entry { owner: "a", record: record(1, 1, "x={number}") }
+    :owners_in_turn => Entry { owner: "{number % 150}", record: record(1, number, "x=1") }
+    :new_owners => Entry { owner: "{number}", record: record(1, 1, "x=1") }
+  }
+}
+
+fn bytes_on_disk() -> Int { Fs.files.values().sum(contents => contents.size) }
+
+// Keeps small entries, and checks what's recovered from a power cut after each session. Returns how
+// many checkpoints there were, which show as writes that shrink the log.
+fn expect_each_session_recovered(filling: Filling, sessions: Int, session_size: Int) -> Int {
+  var expected = Map<Text, Record>(), checkpoints = 0
+  for session in 0..sessions {
+    (opened, recovered) = open("body")
+    var log = opened, store = recovered
+    expect store.held == expected
+    for number in 1..=session_size {
+      entry = small_entry(filling, session * session_size + number)
+      size_before = bytes_on_disk()
+      with Flash = edit log { store.keep(entry) }
+      if bytes_on_disk() < size_before { checkpoints += 1 }
+      expected[entry.owner] = entry.record
+    }
+
+    _ = take log
+    Disk.restart(0)
+  }
+
+  expect open("body").1.held == expected
+  checkpoints
+}
+
+// A checkpoint comes after about 400 of these entries.
+test "a log of small entries is recovered at every length, up to a checkpoint and past it" {
+  set_time_limit(120s)
+  filling = each(Filling.all)
+  checkpoints = expect_each_session_recovered(filling, 600, 1)
+
+  // A log that has just been opened makes no checkpoint while none of its entries is out of date.
+  if filling != :new_owners { expect checkpoints >= 1 }
+}
+
+test "a log of small entries is recovered after sessions that pass several checkpoints" {
+  set_time_limit(120s)
+  expect expect_each_session_recovered(each(Filling.all), 2, 750) >= 3
 }
 
 test "a log with an entry that can't be read doesn't open" {

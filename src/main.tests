@@ -582,6 +582,39 @@ test "a module that's still blank says whom it's waiting for" with scenarios {
   })
 }
 
+// A module that's off is described from its flash. Both logs have had a checkpoint by 500 changes.
+test "a module has its last change after a long log, whether it stays off or not" with scenarios {
+  count = each(120, 500)
+  switches = each("off", "off on").words().list()
+  var input = "module a x=0\nmodule b y=1\nlink a b\n", history = List<(Int, Text)>()
+  for number in 1..=count {
+    input.add("at {100 * number} set a x={number}\n")
+    history.push((100 * number, "changed to version 1.{number + 1}"))
+  }
+
+  for at, power in switches {
+    time = 100 * (count + 10 + at)
+    input.add("at {time} {power} a\n")
+    history.push((time, "was powered {power}"))
+  }
+
+  notes = history.map(((time, note)) => "{"{time}".pad_start(7)} ms  a {note}\n").join("")
+  power = switches[switches.size - 1]
+  with_tool(() => {
+    result = run_command("- {perfect_network}", input: input)
+    expect result.exit_code == 0
+    expect result.stdout == """
+      {notes}
+      At the end:
+      a  {power}  1.{count + 1}  x={count}
+      b  {"on".pad_end(power.size)}  1.1    y=1
+
+      Messages: {2 * (count + 1 + switches.size)} sent, 0 lost, 0 duplicated
+
+      """
+  })
+}
+
 test "a seed decides the run" with scenarios {
   with_tool(() => {
     first = run_events("at 10 replace engine", "--seed 7")
