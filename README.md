@@ -61,7 +61,7 @@ Of each module:
 - A change has the next version and the given values, and keeps the other fields. It's written to flash first, and if that fails, the running module is as it was.
 - A blank module can rebuild once every neighbour has answered, and not before. It draws on nothing older than any copy that it has accepted in an answer since it was powered on, whatever order the answers came in.
 - In a rebuild, just the copies of the newest version vote, and each neighbour has one vote. A field gets a value exactly when a strict majority of those hold it, and is otherwise listed as undecided. The module saves just those values, as its generation's first version.
-- Of the records that it's given from flash at power-on, a module starts with the newest for each owner, whole. Of two with one version, it has the later.
+- Of the records that are read from its flash at power-on, however many there are, a module starts with the newest for each owner, whole. Of two with one version, it has the later.
 - What's put in a checkpoint of the flash's log is every record that the module holds, and nothing else. A record's bytes read back as that record.
 
 Of any two neighbours in a vehicle of any size, after any changes, damaged copies, failed writes, power cycles and replacements, and however messages are lost, duplicated or delayed:
@@ -80,13 +80,12 @@ Of the simulation's verdict, given its right values:
 
 - The proofs about two neighbours run the real rules in a model, src/link_model.stet, which lists all that can happen to them. A new kind of event, or a new way for a module to change, has to be added there. The model takes it that each replacement is given a higher generation, and that the network neither makes up nor alters a message.
 - They also use a model of the flash, in src/module_model.stet: a write that returns is kept, one that fails is kept whole or not at all, and a compaction happens whole or not at all.
-- The proofs about the real flash end at its calls of server/wal, and at the function that server/wal supplies to fill a checkpoint.
+- The proofs about the real flash end at its calls of server/wal, and at the function that server/wal supplies to fill a checkpoint. At power-on, each entry that server/wal replays is proved to be added to a list, and the module to start from all of the list that `replay_log` leaves. That `replay_log` does nothing more to the list is only tested.
 - Nothing is proved about whether a module ever gets its answers, or about the program never panicking. Indexes and overflow are checked at run time where the compiler can't rule them out.
 
 ## What's only tested
 
 - That the real flash behaves like its model, and gives back what was written after a power cut at any change to the disk, a failing disk or a checkpoint. Logs of small entries are read back at every length, up to a checkpoint and past it.
-- That every record read from the flash at power-on is passed on to the module.
 - That the simulation starts where the model does, does nothing that the model can't, and has a blank module rebuild as soon as it can. The rules about acknowledgments and rebuilds are checked at every step of random runs, on vehicles of two to eight modules in several shapes, and on four kinds of network.
 - That all copies are of the current version once the network is quiet and every module is on.
 - Reading scenarios, apart from a proof that each link goes both ways between two different modules.

@@ -18,15 +18,20 @@ pub fn open(folder: Path) -> (FlashLog, Store) {
     last Store.recover returned store and identical(result.1, store)
   }
 
-  var entries = List<Entry>()
-  var log = wal.open_blocking(folder, "records", saved => {
-    // No entry is skipped: one that can't be read makes the log fail to open.
-    claim result == (bytes.try_decode<Entry>(saved) is not none)
-    claim if bytes.try_decode<Entry>(saved) is some(entry) { entries == old entries + [entry] }
+  // However long the log is, the module starts with nothing older than any entry that was read.
+  claim if succeeds {
+    any replay_log(_, replayed) returned _ {
+      every entry in replayed { result.1.has_at_least(entry.owner, entry.record.version) }
+    }
+  }
 
-    entries.push(bytes.try_decode<Entry>(saved) else return false)
-    true
-  })
+  // Nor is a repair left out, which has the version of the entry that it repairs.
+  claim before Store.recover(recovered) {
+    any replay_log(_, replayed) returned _ { identical(recovered, replayed) }
+  }
+
+  var entries = List<Entry>()
+  var log = replay_log(folder, edit entries)
 
   // What was just read may not be durable then, and a module acknowledges whatever it holds.
   if not log.is_ok() {
@@ -35,6 +40,19 @@ pub fn open(folder: Path) -> (FlashLog, Store) {
 
   log.set_checkpoint_size(checkpoint_bytes)
   (FlashLog { log }, Store.recover(entries))
+}
+
+// Opens the log, and adds what it holds to `entries`. The claims of `open` start from what this
+// leaves there, since they can't follow the closure's calls, so it should do nothing else.
+fn replay_log(folder: Path, edit entries: List<Entry>) -> wal.BlockingLog {
+  wal.open_blocking(folder, "records", saved => {
+    // No entry is skipped: one that can't be read makes the log fail to open.
+    claim result == (bytes.try_decode<Entry>(saved) is not none)
+    claim if bytes.try_decode<Entry>(saved) is some(entry) { entries == old entries + [entry] }
+
+    entries.push(bytes.try_decode<Entry>(saved) else return false)
+    true
+  })
 }
 
 pub FlashLog is Flash {
