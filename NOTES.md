@@ -1,10 +1,7 @@
 # Notes
 
 ## Open questions about the spec
-- **Who votes?** SPEC.md says both "majority among the newest versions offered" and "a strict majority of the offered copies". They differ when one neighbour has version 3 and two still have version 2. Here only the copies of the newest version vote, since older ones would bring back a value that was replaced, and mix versions. So a single newest copy decides alone, even if it's damaged.
-- **How long does a blank module wait?** Until every neighbour has answered, since a silent one may hold the only copy of the newest version. So a neighbour that stays off holds up the rebuild until it's powered on or replaced.
-- **May a rebuild undo an update that arrived late?** A replaced part's last update may reach a neighbour after that neighbour has answered the blank module. The neighbour stores and acknowledges it, but the rebuild uses the answer, and its higher version then overwrites the update. So no version goes back, but the values do, which the report shows as wrong. A neighbour could refuse an earlier part's updates once it has answered. The change would still be lost, but never after being acknowledged.
-- **How does a replacement avoid reusing a version number?** Its predecessor's last update may still be on its way. Here each part is told its generation when it's fitted, which is higher than that of every earlier part in that place. The simulation counts them. A real vehicle would need a source for that number, such as the time of fitting.
+None.
 
 ## Rules that must always hold
 1. A module never goes back to a version older than one it has acknowledged, even after a power cycle, and however long its log is.
@@ -20,7 +17,11 @@
 ## Other rules
 - A vehicle starts as it leaves the factory: every module is on, at version 1.1, with every backup in place.
 - A module sends its record to each neighbour until that neighbour acknowledges it, and again after each power-on. It repeats every `--delay` milliseconds, or 10 if that's more.
+- Only the copies of the newest version vote. A lone newest copy decides alone, even if it's damaged and older copies agree against it.
+- A blank module waits until every neighbour has answered. So a neighbour that stays off holds up the rebuild until it's powered on or replaced.
 - A change that no neighbour offers to the replacement is lost with the module that made it.
+- A replaced part's last update may reach a neighbour after that neighbour has answered the blank module. It's stored and acknowledged, and then lost when the rebuild's higher version overwrites it. No version goes back, but the values do, and are reported as wrong.
+- Each part is told its generation when it's fitted, which is higher than that of every earlier part in that place.
 - Of two records with one version, the one that arrives later is kept. So an owner that sends its record again repairs a damaged copy.
 - A rebuilt configuration is issued as a new version, which replaces the neighbours' copies. If a field was undecided, the values that they disagreed on are then only in the report.
 - An undecided field has no value until it's set, and later rebuilds report it as undecided too. A copy that has no value for a field still counts toward the total in that field's vote.
