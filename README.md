@@ -18,7 +18,7 @@ The report goes to standard output, and a log of the rebuilds to standard error.
                decided: tow_hitch=on (3 of 3)
                undecided: roof (engine has fixed, brakes has soft, dash has panoramic)
 
-Version 2.1 is the first record of the second part that has been fitted in that place. Each part is told that number, its generation, when it's fitted. The simulation counts them, but a real vehicle needs a source for generations that only ever rise, such as the time of fitting.
+Version 2.1 is the first record of the second part that has been fitted in that place. The 2 is the part's generation, which it's told when it's fitted. The simulation counts them, but a real vehicle needs a source for generations that only ever rise, such as the time of fitting.
 
 A rebuild can bring back a value that's out of date or damaged. The modules can't know that, but the simulation does. A field's *right value* is the one in its `module` line, until a change to that field is stored, which the report shows as `changed to version`. A rebuild's report ends with a line such as `wrong: x=old (should be new)` for each decided field that doesn't have its right value, and the log gets a warning for each. Under "At the end", a module that still holds such values gets `(wrong: x, y)`.
 
