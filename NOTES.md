@@ -13,12 +13,19 @@ None.
 7. A module never sends two different records of its own under one version, and a rebuilt record has a higher version than every copy of its predecessors' records.
 8. Exit code 0 means that every module ends with the right value in every field.
 9. No right value is ever called wrong, and no module's decision depends on the simulation's knowledge of right values.
+10. A provisional configuration never leaves its module: it's never stored, sent or counted in a vote.
+11. With or without `--patience`, a run has the same rebuilds, versions, times, messages and exit code.
+12. A provisional value is never a guess: a strict majority of the newest copies offered so far hold it.
 
 ## Other rules
 - A vehicle starts as it leaves the factory: every module is on, at version 1.1, with every backup in place.
 - A module sends its record to each neighbour until that neighbour acknowledges it, and again after each power-on. It repeats every `--delay` milliseconds, or 10 if that's more.
 - Only the copies of the newest version vote. A lone newest copy decides alone, even if it's damaged and older copies agree against it.
 - A blank module waits until every neighbour has answered. So a neighbour that stays off holds up the rebuild until it's powered on or replaced.
+- With `--patience`, a blank module that's on takes a provisional configuration once that time has passed since it was last replaced or powered on, and at least half of its neighbours have offered a copy. A copy that's too old to vote counts toward the half, and an answer with no copy doesn't. An `on` that's skipped, or that only calls off a cut, doesn't restart the wait.
+- Provisional votes are taken at the end of a millisecond, in the order of the `module` lines. Until then, a module runs on what it had, and that's what `revised` lines compare with.
+- Any further answer but the last brings a new provisional vote, even a second answer from one neighbour. The vote is only reported and logged if a field changes its value, gains one or loses one.
+- The rebuild ends a provisional configuration. Losing power or being replaced forgets it, so what follows has no `revised` lines for it. A rebuild that's cut `after-write` does have them.
 - A change that no neighbour offers to the replacement is lost with the module that made it.
 - A replaced part's last update may reach a neighbour after that neighbour has answered the blank module. It's stored and acknowledged, and then lost when the rebuild's higher version overwrites it. No version goes back, but the values do, and are reported as wrong.
 - Each part is told its generation when it's fitted, which is higher than that of every earlier part in that place.
@@ -27,9 +34,9 @@ None.
 - An undecided field has no value until it's set, and later rebuilds report it as undecided too. A copy that has no value for a field still counts toward the total in that field's vote.
 - If a neighbour answers a blank module more than once, its vote is the newest copy in any of its answers, even if it has been replaced since. A blank module that loses power forgets the answers, and asks again.
 - A `set` that's skipped or cut `before-write` leaves the right values as they were. One that's cut `after-write`, or made by `--random`, alters those of the fields that it names. Rebuilds and damage never alter them.
-- Wrong values are listed in the order of the `module` line, after any undecided fields. An undecided field is never also wrong. Each rebuild that carries a wrong value forward reports it again.
+- Wrong values are listed in the order of the `module` line, after any undecided fields. An undecided field is never also wrong. Each rebuild that carries a wrong value forward reports it again, and so does each provisional configuration that's reported.
 - At the end, just a module's own configuration is judged, whether it's on or off. A wrong value that has since been put right doesn't count, and nor does a damaged copy that a neighbour holds.
 - A blank module knows its fields' names and its neighbours. If no neighbour has a copy, it rebuilds with every field undecided.
 - A replacement gets its copies of its neighbours from their answers to its own requests. It doesn't store or acknowledge a neighbour's update before that, since the update could be an old one.
-- An event that can't happen, such as a change to a module that's off or blank, is noted in the report and skipped. Events with the same time happen in the order that they're written in.
-- A run ends when its events are over, and no module has anything left to send to one that's on.
+- An event that can't happen, such as a change to a module that's off, blank or provisional, is noted in the report and skipped. Events with the same time happen in the order that they're written in.
+- A run ends when its events are over, no module has anything left to send to one that's on, and no provisional configuration is still due.
