@@ -291,6 +291,16 @@ pub fn Node.rebuild_if_ready(edit self) -> Rebuild? {
   rebuild
 }
 
+// Votes on the copies offered so far, so that a blank module has something to run on while its
+// rebuild waits. Returns none until half of its neighbours have offered one. The node keeps nothing
+// of the outcome, and so can't store it, send it or count it in another vote.
+pub fn Node.provisional_vote(self) -> Rebuild? {
+  if @own_record() is not none or @silent_neighbours().is_empty() { return none }
+  offered = @offered_copies()
+  if 2 * offered.size < @part.neighbours.size { return none }
+  voting.rebuild(@part.field_names, offered)
+}
+
 fn Node.offered_copies(self) -> List<Backup> {
   claim every backup in result { @offers.get(backup.holder) == some(some(backup.record)) }
   claim every backup in result { @part.neighbours.has(backup.holder) }

@@ -184,3 +184,43 @@ test "a first copy of a neighbour comes from its offer, and not from an update" 
   expect engine.hear("body", offer(none, record(1, 3, "doors=5"))) == :ack(version(1, 3))
   expect Flash.entries == [Entry { owner: "body", record: record(1, 3, "doors=5") }]
 }
+
+// Each letter is a neighbour: c offers a copy, o an older one, n answers with none, and s is
+// silent.
+fn provisional_trim(answers: Str) -> Text {
+  names = List.filled_by(answers.size, number => "n{number}")
+  var engine = Node.start(Part { ..engine_part(2), neighbours: Set.of(names) }, Store.recover([]))
+  for number, answer in answers.bytes {
+    match answer {
+      'c' => _ = engine.hear(names[number], offer(record(1, 2, "trim=new")))
+      'o' => _ = engine.hear(names[number], offer(record(1, 1, "trim=old")))
+      'n' => _ = engine.hear(names[number], offer(none))
+      else => {}
+    }
+  }
+
+  vote = engine.provisional_vote() else return "no vote"
+  vote.fields["trim"]
+}
+
+test provisional_trim {
+  "s"     => "no vote"
+  "cs"    => "new"
+  "ns"    => "no vote"
+  "cc"    => "no vote"  // That's for the rebuild.
+  "css"   => "no vote"
+  "cns"   => "no vote"
+  "ccs"   => "new"
+  "cnns"  => "no vote"
+  "ooss"  => "old"
+  "ocss"  => "new"
+  "oocs"  => "new"
+  "ccnns" => "no vote"
+  "cccss" => "new"
+}
+
+test "a module that has its own record takes no provisional vote" {
+  var engine = factory_engine()
+  _ = engine.hear("body", offer(record(1, 1, "variant=EU trim=1"), generation: 1))
+  expect engine.provisional_vote() is none
+}
