@@ -11,8 +11,14 @@ import ./voting { Rebuild }
 
 pub type Board { pub readonly part: Part, folder: Path, running: Running? = none }
 
-// Powering off drops this, and so all that isn't in the folder.
-type Running { node: Node, flash: PoweredFlash }
+// Powering off drops this, and so all that isn't in the folder. The provisional configuration is
+// kept beside the node and not in it, since the node decides all that's stored and sent.
+type Running {
+  node: Node,
+  flash: PoweredFlash,
+  since: Int,  // when it was powered on, in milliseconds
+  provisional: Map<Text, Text>? = none,
+}
 
 // A flash memory whose power can fail in the middle of an update. `cut` is set once it has.
 type PoweredFlash { log: FlashLog, planned_cut: CutPoint? = none, cut: CutPoint? = none }
@@ -72,7 +78,10 @@ pub fn Board.held(self, owner: Text) -> Record? {
 
 pub fn Board.is_on(self) -> Bool { @running is not none }
 
-pub fn Board.power_on(edit self) {
+// Returns the values of the provisional configuration that the board is running on, if any.
+pub fn Board.provisional(self) -> read Map<Text, Text>? { @running?.provisional }
+
+pub fn Board.power_on(edit self, now: Int) {
   claim before flash_log.open(folder) { identical(folder, old @folder) }
   claim before Node.start(part, store) {
     identical(part, old @part)
@@ -81,7 +90,7 @@ pub fn Board.power_on(edit self) {
 
   if @is_on() { return }
   (log, store) = flash_log.open(@folder)
-  @running = Running { node: Node.start(@part, store), flash: PoweredFlash { log } }
+  @running = Running { node: Node.start(@part, store), flash: PoweredFlash { log }, since: now }
 }
 
 pub fn Board.power_off(edit self) { @running = none }
@@ -104,6 +113,17 @@ pub fn Board.plan_cut(edit self, point: CutPoint?) {
 }
 
 pub fn Board.has_planned_cut(self) -> Bool { @running?.flash.planned_cut is not none }
+
+// Takes a provisional configuration if one is due, or brings it up to date with the answers so far.
+// Returns the vote if that changes what the board is running on.
+pub fn Board.vote_provisionally(edit self, now: Int, patience: u32) -> Rebuild? {
+  edit running = @running else return none
+  if now - running.since < patience { return none }
+  vote = try running.node.provisional_vote()
+  if running.provisional == vote.fields { return none }
+  running.provisional = vote.fields
+  vote
+}
 
 // What came of an input. If the power failed meanwhile, this has just what reached the flash.
 pub data Reaction {
@@ -132,6 +152,8 @@ pub fn Board.react(edit self, input: Input) -> Reaction {
   with Flash = edit running.flash { run_node(edit running.node, input, edit reaction) } catch e {
     if running.flash.cut is none { fail e }
   }
+
+  if reaction.rebuild is not none { running.provisional = none }
 
   if running.flash.cut is some(point) {
     reaction.reply = none

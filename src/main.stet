@@ -17,13 +17,16 @@ data Options {
   delay: u32 = 20,           // the longest that a message takes, in milliseconds
   random: u32 = 0,           // add N random changes, power cuts, damaged copies and replacements
   seed: Int = 1,             // the same seed gives the same run
+  // let a blank module run on a provisional configuration after this many milliseconds
+  patience: u32?,
 }
 
 Options is cli.Cli {
   scenario as "SCENARIO",
   loss as "--loss PERCENT",
   duplicates as "--duplicates PERCENT",
-  delay as "--delay MS"
+  delay as "--delay MS",
+  patience as "--patience MS"
 }
 
 data NotText {}
@@ -57,7 +60,7 @@ fn run_scenario(written: Scenario, options: Options) -> Report {
   }
 
   io.with_temp_folder(folder => {
-    var car = Vehicle.new(plan, conditions, options.seed, folder)
+    var car = Vehicle.new(plan, conditions, options.seed, folder, options.patience)
     while car.step() {
       if not tasks.yield_now() { fail Interrupted {} }
     }

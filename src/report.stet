@@ -1,7 +1,7 @@
 // Describes a finished run for a person to read.
 import unicode
 import ./board { Board }
-import ./records { Record, Version }
+import ./records { Record }
 import ./right_values { WrongValue, find_wrong }
 import ./scenario { Action }
 import ./vehicle { Note, Refusal, Vehicle }
@@ -59,7 +59,13 @@ fn describe_outcome(note: Note) -> Text {
     :powered_on => "was powered on"
     :replaced => "was replaced with a blank module"
     :damaged(owner, version) => "was given a damaged copy of {owner} ({version})"
-    :rebuilt(rebuild, issued_as, wrong) => describe_rebuild(rebuild, issued_as, wrong)
+    :rebuilt(rebuild, issued_as, wrong) =>
+      describe_vote("rebuilt its configuration, as version {issued_as}", rebuild, wrong)
+    :provisional(vote, waiting_for, wrong) => describe_vote(
+      "is running on a provisional configuration, while {describe_wait(waiting_for)}",
+      vote,
+      wrong,
+    )
     :refused(action, refusal) => "wasn't {past_participle(action)}, since {reason(refusal)}"
   }
 }
@@ -73,14 +79,17 @@ table past_participle(action: Action) -> Str {
 }
 
 table reason(refusal: Refusal) -> Str {
-  :is_off      => "it's off"
-  :is_on       => "it's on"
-  :is_blank    => "it's blank"
-  :has_no_copy => "it has no copy yet"
+  :is_off         => "it's off"
+  :is_on          => "it's on"
+  :is_blank       => "it's blank"
+  :is_provisional => "its configuration is provisional"
+  :has_no_copy    => "it has no copy yet"
 }
 
-fn describe_rebuild(rebuild: Rebuild, issued_as: Version, wrong: [WrongValue]) -> Text {
-  var lines: List<Text> = ["rebuilt its configuration, as version {issued_as}"]
+fn describe_wait(silent: Set<Text>) -> Text { "waiting for {silent.keys().join(", ")}" }
+
+fn describe_vote(headline: Str, rebuild: Rebuild, wrong: [WrongValue]) -> Text {
+  var lines: List<Text> = [headline]
   if rebuild.sources.is_empty() {
     lines.push("drew on: nothing, since no neighbour had a copy")
   } else {
@@ -120,16 +129,21 @@ fn list_copies(backups: [Backup]) -> Text {
 
 // Returns the cells for a module's version and its fields.
 fn describe_state(fitted: Board, record: Record?, right: Map<Text, Text>) -> List<Text> {
-  own = record else {
-    node = fitted.node() else return ["blank"]
-    off = node.silent_neighbours().keys().join(", ")
-    return ["blank", "waiting for {off}"]
+  if record is some(own) {
+    return ["{own.version}", describe_values(fitted, own.fields, right)]
   }
 
-  var words = own.fields.map((field, value) => "{field}={value}")
-  undecided = fitted.part.field_names.filter(field => not own.fields.has(field))
+  node = fitted.node() else return ["blank"]
+  waiting = describe_wait(node.silent_neighbours())
+  values = fitted.provisional() else return ["blank", waiting]
+  ["provisional", "{describe_values(fitted, values, right)} ({waiting})"]
+}
+
+fn describe_values(fitted: Board, values: Map<Text, Text>, right: Map<Text, Text>) -> Text {
+  var words = values.map((field, value) => "{field}={value}")
+  undecided = fitted.part.field_names.filter(field => not values.has(field))
   if not undecided.is_empty() { words.push("(undecided: {undecided.join(", ")})") }
-  wrong = find_wrong(own.fields, right).map(found => found.field)
+  wrong = find_wrong(values, right).map(found => found.field)
   if not wrong.is_empty() { words.push("(wrong: {wrong.join(", ")})") }
-  ["{own.version}", words.join(" ")]
+  words.join(" ")
 }

@@ -1,6 +1,7 @@
 // Runs a scenario on simulated modules, a step at a time. Times are in milliseconds.
 import logging
 import random
+import sorted { SortedSet }
 import system { LogField, LogRecord }
 import ./board { Board, Input }
 import ./network { Conditions, Network }
@@ -13,7 +14,7 @@ import ./voting { Rebuild }
 
 const min_resend_interval = 10
 
-pub type Refusal = is_off | is_on | is_blank | has_no_copy
+pub type Refusal = is_off | is_on | is_blank | is_provisional | has_no_copy
 
 pub type Outcome =
   | changed(Version)
@@ -24,9 +25,16 @@ pub type Outcome =
   | replaced
   | damaged(owner: Text, Version)
   | rebuilt(Rebuild, issued_as: Version, wrong: List<WrongValue>)
+  | provisional(Rebuild, waiting_for: Set<Text>, wrong: List<WrongValue>)
   | refused(Action, Refusal)
 
 pub data Note { time: Int, name: Text, outcome: Outcome }
+
+// A millisecond at whose end a module may have a provisional vote to take. `position` is that of
+// its `module` line.
+data DueVote { time: Int, position: Int }
+
+DueVote is Ordered
 
 pub type Vehicle {
   pub readonly boards: Map<Text, Board>,
@@ -36,11 +44,20 @@ pub type Vehicle {
   pub readonly history: List<Note> = [],
   upcoming: List<Event>,  // The next one is last.
   next_resend: Int? = 0,
+  patience: u32?,
+  due_votes: SortedSet<DueVote> = SortedSet.new(),
 }
 
 // Builds the vehicle as it leaves the factory, with every backup in place. The modules' flash
-// memories go in `folder`, which has to be empty.
-pub fn Vehicle.new(plan: Scenario, conditions: Conditions, seed: Int, folder: Path) -> Vehicle {
+// memories go in `folder`, which has to be empty. Without `patience`, no module takes a provisional
+// configuration.
+pub fn Vehicle.new(
+  plan: Scenario,
+  conditions: Conditions,
+  seed: Int,
+  folder: Path,
+  patience: u32? = none,
+) -> Vehicle {
   var boards = Map<Text, Board>()
   for name, design in plan.modules {
     part = Part {
@@ -59,7 +76,7 @@ pub fn Vehicle.new(plan: Scenario, conditions: Conditions, seed: Int, folder: Pa
     })
 
     var fitted = Board.new(part, "{folder}/{boards.size}", entries)
-    fitted.power_on()
+    fitted.power_on(0)
     boards[name] = fitted
   }
 
@@ -68,6 +85,7 @@ pub fn Vehicle.new(plan: Scenario, conditions: Conditions, seed: Int, folder: Pa
     right_values: Map.of_pairs(plan.modules.map((name, design) => (name, design.fields))),
     network: Network.new(conditions, random.new(seed)),
     upcoming: plan.events.sorted_by(event => event.time).reversed(),
+    patience,
   }
 }
 
@@ -75,7 +93,9 @@ pub fn Vehicle.new(plan: Scenario, conditions: Conditions, seed: Int, folder: Pa
 pub fn Vehicle.step(edit self) -> Bool {
   next_event = @upcoming.last()?.time
   next_arrival = @network.next_arrival()
-  @now = [next_event, next_arrival, @next_resend].filter_map(time => time).min() else return false
+  next_vote = @due_votes.first()?.time
+  @now = [next_event, next_arrival, @next_resend, next_vote].filter_map(time => time).min()
+    else return false
 
   if next_event == @now {
     event = @upcoming.pop() else panic("an event is due")
@@ -83,8 +103,11 @@ pub fn Vehicle.step(edit self) -> Bool {
   } else if next_arrival == @now {
     message = @network.deliver() else panic("a message is due")
     @feed(message.to, :message(message))
-  } else {
+  } else if @next_resend == @now {
     @resend()
+  } else {
+    due = @due_votes.pop_first() else panic("a vote is due")
+    @vote_provisionally(@boards.key_at(due.position))
   }
 
   true
@@ -95,6 +118,7 @@ fn refusal(target: Board, action: Action) -> Refusal? {
     :replace => none
     :power_on => if target.is_on() and not target.has_planned_cut() { :is_on } else { none }
     _ if not target.is_on() => :is_off
+    :set(_) if target.provisional() is not none => :is_provisional
     :set(_) if target.held(target.part.name) is none => :is_blank
     :damage(owner, _) if target.held(owner) is none => :has_no_copy
     :set(_) | :damage(_, _) | :power_off | :cut_power(_) => none
@@ -117,12 +141,12 @@ fn Vehicle.carry_out(edit self, name: Text, action: Action) {
       @note(name, :cut_called_off)
     }
     :power_on => {
-      target.power_on()
+      @power_on(name)
       @note(name, :powered_on)
     }
     :replace => {
       target.replace()
-      target.power_on()
+      @power_on(name)
       @note(name, :replaced)
     }
     // The flash has checksums, so damage has to come before the write. It's simulated as the
@@ -134,6 +158,11 @@ fn Vehicle.carry_out(edit self, name: Text, action: Action) {
       @feed(name, :message(Message { from: owner, to: name, body: :update(record) }))
     }
   }
+}
+
+fn Vehicle.power_on(edit self, name: Text) {
+  @boards[name].power_on(@now)
+  if @patience is some(wait) { @schedule_vote(name, @now + wait) }
 }
 
 // Whatever is worth noting may also give the module or its neighbours something to send.
@@ -160,6 +189,10 @@ fn Vehicle.feed(edit self, name: Text, input: Input) {
     @network.send(@now, Message { from: name, to: message.from, body })
   }
 
+  if @patience is not none and input is :message(message) and message.body is :offer(_) {
+    @schedule_vote(name, @now)
+  }
+
   if input is :change(values) and reaction.new_version is some(version) {
     for field, value in values { @right_values[name][field] = value }
     @note(name, :changed(version))
@@ -167,18 +200,42 @@ fn Vehicle.feed(edit self, name: Text, input: Input) {
 
   if reaction.rebuild is some(rebuild) {
     wrong = find_wrong(rebuild.fields, @right_values[name])
-    log_rebuild(@now, name, rebuild, wrong)
+    log_vote(:info, "rebuilt", @now, name, rebuild, wrong)
     @note(name, :rebuilt(rebuild, @boards[name].part.first_version(), wrong))
   }
 
   if reaction.cut is some(point) { @note(name, :lost_power(point)) }
 }
 
-fn log_rebuild(time: Int, name: Str, rebuild: Rebuild, wrong: [WrongValue]) {
+// A vote that turns out not to be due does nothing, so none ever has to be called off.
+fn Vehicle.schedule_vote(edit self, name: Text, time: Int) {
+  position = @boards.position(name) else panic("that's a module")
+  _ = @due_votes.add(DueVote { time, position })
+}
+
+fn Vehicle.vote_provisionally(edit self, name: Text) {
+  patience = @patience else panic("votes are only scheduled with a patience")
+  vote = @boards[name].vote_provisionally(@now, patience) else return
+  waiting_for = @boards[name].node()?.silent_neighbours() else panic("a board that votes is on")
+  wrong = find_wrong(vote.fields, @right_values[name])
+  log_vote(:warn, "provisional", @now, name, vote, wrong)
+
+  // `note` would have the module send its requests again, and so alter the rest of the run.
+  @history.push(Note { time: @now, name, outcome: :provisional(vote, waiting_for, wrong) })
+}
+
+fn log_vote(
+  level: logging.Level,
+  message: LogLine,
+  time: Int,
+  name: Str,
+  rebuild: Rebuild,
+  wrong: [WrongValue],
+) {
   sources = rebuild.sources.map(backup => "{backup.holder}@{backup.record.version}").join(" ")
   module = LogField.text("module", name)
   at = LogField.number("at_ms", time)
-  log_in_full(:info, "rebuilt", [module, at, LogField.text("sources", sources)])
+  log_in_full(level, message, [module, at, LogField.text("sources", sources)])
   for field in rebuild.undecided {
     log_in_full(:warn, "undecided", [module, at, LogField.text("field", field)])
   }
