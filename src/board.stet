@@ -5,6 +5,7 @@ import system
 import ./flash_log { FlashLog }
 import ./node { Body, Message, Node, Part }
 import ./records { Record, Version }
+import ./revisions { RevisedField, find_revised }
 import ./scenario { CutPoint }
 import ./storage { Entry, Flash }
 import ./voting { Rebuild }
@@ -115,14 +116,19 @@ pub fn Board.plan_cut(edit self, point: CutPoint?) {
 pub fn Board.has_planned_cut(self) -> Bool { @running?.flash.planned_cut is not none }
 
 // Takes a provisional configuration if one is due, or brings it up to date with the answers so far.
-// Returns the vote if that changes what the board is running on.
-pub fn Board.vote_provisionally(edit self, now: Int, patience: u32) -> Rebuild? {
+// If that changes what the board is running on, it returns the vote and the fields that it revised.
+pub fn Board.vote_provisionally(
+  edit self,
+  now: Int,
+  patience: u32,
+) -> (Rebuild, List<RevisedField>)? {
   edit running = @running else return none
   if now - running.since < patience { return none }
   vote = try running.node.provisional_vote()
   if running.provisional == vote.fields { return none }
+  revised = find_revised(@part.field_names, running.provisional, vote.fields)
   running.provisional = vote.fields
-  vote
+  (vote, revised)
 }
 
 // What came of an input. If the power failed meanwhile, this has just what reached the flash.
@@ -130,6 +136,7 @@ pub data Reaction {
   reply: Body? = none,
   new_version: Version? = none,
   rebuild: Rebuild? = none,
+  revised: List<RevisedField> = [],  // by the rebuild
   cut: CutPoint? = none,
 }
 
@@ -153,7 +160,10 @@ pub fn Board.react(edit self, input: Input) -> Reaction {
     if running.flash.cut is none { fail e }
   }
 
-  if reaction.rebuild is not none { running.provisional = none }
+  if reaction.rebuild is some(rebuild) {
+    reaction.revised = find_revised(@part.field_names, running.provisional, rebuild.fields)
+    running.provisional = none
+  }
 
   if running.flash.cut is some(point) {
     reaction.reply = none

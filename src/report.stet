@@ -2,6 +2,7 @@
 import unicode
 import ./board { Board }
 import ./records { Record }
+import ./revisions { RevisedField }
 import ./right_values { WrongValue, find_wrong }
 import ./scenario { Action }
 import ./vehicle { Note, Refusal, Vehicle }
@@ -59,11 +60,12 @@ fn describe_outcome(note: Note) -> Text {
     :powered_on => "was powered on"
     :replaced => "was replaced with a blank module"
     :damaged(owner, version) => "was given a damaged copy of {owner} ({version})"
-    :rebuilt(rebuild, issued_as, wrong) =>
-      describe_vote("rebuilt its configuration, as version {issued_as}", rebuild, wrong)
-    :provisional(vote, waiting_for, wrong) => describe_vote(
+    :rebuilt(rebuild, issued_as, revised, wrong) =>
+      describe_vote("rebuilt its configuration, as version {issued_as}", rebuild, revised, wrong)
+    :provisional(vote, waiting_for, revised, wrong) => describe_vote(
       "is running on a provisional configuration, while {describe_wait(waiting_for)}",
       vote,
+      revised,
       wrong,
     )
     :refused(action, refusal) => "wasn't {past_participle(action)}, since {reason(refusal)}"
@@ -88,7 +90,12 @@ table reason(refusal: Refusal) -> Str {
 
 fn describe_wait(silent: Set<Text>) -> Text { "waiting for {silent.keys().join(", ")}" }
 
-fn describe_vote(headline: Str, rebuild: Rebuild, wrong: [WrongValue]) -> Text {
+fn describe_vote(
+  headline: Str,
+  rebuild: Rebuild,
+  revised: [RevisedField],
+  wrong: [WrongValue],
+) -> Text {
   var lines: List<Text> = [headline]
   if rebuild.sources.is_empty() {
     lines.push("drew on: nothing, since no neighbour had a copy")
@@ -114,6 +121,11 @@ fn describe_vote(headline: Str, rebuild: Rebuild, wrong: [WrongValue]) -> Text {
         "undecided: {field} ({votes.join(", ")})"
       }
     )
+  }
+
+  for found in revised {
+    earlier = if found.was is some(value) { "was {value}" } else { "had no value" }
+    lines.push("revised: {found.field} ({earlier})")
   }
 
   for found in wrong {

@@ -7,6 +7,7 @@ import ./board { Board, Input }
 import ./network { Conditions, Network }
 import ./node { Message, Part }
 import ./records { Record, Version }
+import ./revisions { RevisedField }
 import ./right_values { WrongValue, find_wrong }
 import ./scenario { Action, CutPoint, Event, Scenario }
 import ./storage { Entry }
@@ -24,8 +25,13 @@ pub type Outcome =
   | powered_on
   | replaced
   | damaged(owner: Text, Version)
-  | rebuilt(Rebuild, issued_as: Version, wrong: List<WrongValue>)
-  | provisional(Rebuild, waiting_for: Set<Text>, wrong: List<WrongValue>)
+  | rebuilt(Rebuild, issued_as: Version, revised: List<RevisedField>, wrong: List<WrongValue>)
+  | provisional(
+    Rebuild,
+    waiting_for: Set<Text>,
+    revised: List<RevisedField>,
+    wrong: List<WrongValue>,
+  )
   | refused(Action, Refusal)
 
 pub data Note { time: Int, name: Text, outcome: Outcome }
@@ -178,7 +184,7 @@ fn Vehicle.feed(edit self, name: Text, input: Input) {
     every Board.react(_, _) returned reaction {
       if reaction.rebuild is some(rebuild) {
         any note in @history {
-          note.name == name and note.outcome is :rebuilt(noted, _, _) and noted == rebuild
+          note.name == name and note.outcome is :rebuilt(noted, _, _, _) and noted == rebuild
         }
       }
     }
@@ -201,7 +207,7 @@ fn Vehicle.feed(edit self, name: Text, input: Input) {
   if reaction.rebuild is some(rebuild) {
     wrong = find_wrong(rebuild.fields, @right_values[name])
     log_vote(:info, "rebuilt", @now, name, rebuild, wrong)
-    @note(name, :rebuilt(rebuild, @boards[name].part.first_version(), wrong))
+    @note(name, :rebuilt(rebuild, @boards[name].part.first_version(), reaction.revised, wrong))
   }
 
   if reaction.cut is some(point) { @note(name, :lost_power(point)) }
@@ -215,13 +221,13 @@ fn Vehicle.schedule_vote(edit self, name: Text, time: Int) {
 
 fn Vehicle.vote_provisionally(edit self, name: Text) {
   patience = @patience else panic("votes are only scheduled with a patience")
-  vote = @boards[name].vote_provisionally(@now, patience) else return
+  (vote, revised) = @boards[name].vote_provisionally(@now, patience) else return
   waiting_for = @boards[name].node()?.silent_neighbours() else panic("a board that votes is on")
   wrong = find_wrong(vote.fields, @right_values[name])
   log_vote(:warn, "provisional", @now, name, vote, wrong)
 
   // `note` would have the module send its requests again, and so alter the rest of the run.
-  @history.push(Note { time: @now, name, outcome: :provisional(vote, waiting_for, wrong) })
+  @history.push(Note { time: @now, name, outcome: :provisional(vote, waiting_for, revised, wrong) })
 }
 
 fn log_vote(

@@ -1,0 +1,18 @@
+// Compares a new vote with the provisional configuration that a module had been running on.
+
+// `was` is none if the field was undecided.
+pub data RevisedField { field: Text, was: Text? }
+
+// Returns each field that changed its value, gained one or lost one, in the order of `field_names`.
+// If there was no provisional configuration, nothing is revised.
+pub fn find_revised(
+  field_names: [Text],
+  provisional: Map<Text, Text>?,
+  values: Map<Text, Text>,
+) -> List<RevisedField> {
+  earlier = provisional else return []
+  field_names.filter_map(field => {
+    was = earlier.get(field)
+    if values.get(field) == was { none } else { RevisedField { field, was } }
+  })
+}
