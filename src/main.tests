@@ -438,11 +438,11 @@ fn expect_true_verdicts(plan: Scenario, result: CommandResult) {
 
   var is_all_right = true
   for at, name in plan.modules.keys() {
-    row = rest.lines()[at]
+    row = rest.lines()[at].cut_text(" (waiting for ").0
     wrong = audit.wrong_fields(name, values_in(row))
     expect row.cut_text(" (wrong: ").1
       == if wrong.is_empty() { none } else { "{wrong.join(", ")})" }
-    if values_in(row) != audit.right[name] { is_all_right = false }
+    if values_in(row) != audit.right[name] or row.contains("provisional") { is_all_right = false }
   }
 
   expect result.exit_code == if is_all_right { 0 } else { 1 }
@@ -1191,5 +1191,35 @@ test "a rebuild revises nothing of a provisional configuration that was forgotte
     ).stdout
     expect report.contains("85 ms  a is running on a provisional configuration")
     expect report.contains("a rebuilt its configuration") and not report.contains("revised")
+  })
+}
+
+// Returns the lines of a report's history, without all that's said of provisional configurations.
+fn without_provisional(report: Str) -> List<Text> {
+  var lines = List<Text>(), is_provisional = false
+  for line in report.cut_text("At the end:").0.lines() {
+    if line.contains(" ms  ") { is_provisional = line.contains("running on a provisional") }
+    if is_provisional or line.is_blank() or line.contains("revised: ") { continue }
+    lines.push(line.replace("its configuration is provisional", "it's blank"))
+  }
+
+  lines
+}
+
+test "with or without a patience, a run has the same events, messages and exit code"
+    with scenarios {
+  set_time_limit(120s)
+  seed = each(0..40)
+  var rng = random.new(seed)
+  input = four_modules + "at 0 off d\n" + draw_events(5 + seed, edit rng)
+  options = if seed % 2 == 0 { perfect_network } else { "--loss 30 --seed {seed}" }
+  with_tool(() => {
+    plain = run_command("- {options}", input: input)
+    patient = run_command("- {options} --patience {[0, 15, 60][seed % 3]}", input: input)
+    expect not plain.stdout.contains("provisional") and not plain.stdout.contains("revised")
+    expect without_provisional(patient.stdout) == without_provisional(plain.stdout)
+    expect patient.stdout.lines().last() == plain.stdout.lines().last()
+    expect patient.exit_code == plain.exit_code
+    expect_true_verdicts(scenario.parse(input), patient)
   })
 }
