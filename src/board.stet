@@ -89,6 +89,11 @@ pub fn Board.power_on(edit self, now: Int) {
       and any flash_log.open(_) returned opened { identical(store, opened.1) }
   }
 
+  // The wait starts again, with no provisional configuration.
+  claim if succeeds and old @running is none {
+    @running is some(started) and started.since == now and started.provisional is none
+  }
+
   if @is_on() { return }
   (log, store) = flash_log.open(@folder)
   @running = Running { node: Node.start(@part, store), flash: PoweredFlash { log }, since: now }
@@ -121,7 +126,29 @@ pub fn Board.vote_provisionally(
   edit self,
   now: Int,
   patience: u32,
-) -> (Rebuild, List<RevisedField>)? {
+) -> (Rebuild, List<RevisedField>)? uses nothing {
+  // Only the provisional configuration changes, and so nothing that the node stores or sends.
+  claim identical(self, Board { ..old self, running: @running })
+  claim if old @running is some(earlier) {
+    @running is some(later)
+      and identical(later, Running { ..earlier, provisional: later.provisional })
+  } else {
+    @running is none
+  }
+
+  // It's just what the node votes for, once the patience is over and not before.
+  claim if old @running is some(earlier) and @running is some(later) {
+    if now >= earlier.since + patience and earlier.node.provisional_vote() is some(vote) {
+      later.provisional == vote.fields
+    } else {
+      later.provisional == earlier.provisional
+    }
+  }
+
+  // Each change is returned for the report, and nothing else is.
+  claim (result is none) == (@running?.provisional == (old @running)?.provisional)
+  claim if result is some((vote, _)) { @running?.provisional == vote.fields }
+
   edit running = @running else return none
   if now - running.since < patience { return none }
   vote = try running.node.provisional_vote()
@@ -152,6 +179,15 @@ pub fn Board.react(edit self, input: Input) -> Reaction {
   // No rebuild goes unreported, even if the power fails just after it's saved.
   claim if succeeds {
     every Node.rebuild_if_ready(_) returned rebuild { result.rebuild == rebuild }
+  }
+
+  // No input alters a provisional configuration, except that a rebuild or a cut ends it.
+  claim if succeeds {
+    if result.rebuild is none and result.cut is none {
+      @running?.provisional == (old @running)?.provisional
+    } else {
+      @running?.provisional is none
+    }
   }
 
   edit running = @running else return Reaction {}

@@ -295,6 +295,31 @@ pub fn Node.rebuild_if_ready(edit self) -> Rebuild? {
 // rebuild waits. Returns none until half of its neighbours have offered one. The node keeps nothing
 // of the outcome, and so can't store it, send it or count it in another vote.
 pub fn Node.provisional_vote(self) -> Rebuild? {
+  claim (result is not none)
+    == (not @store.held.has(@part.name)
+      and (any neighbour in @part.neighbours { not @offers.has(neighbour) })
+      and 2 * @part.neighbours.count(neighbour => @offers.get(neighbour) is some(some(_)))
+        >= @part.neighbours.size)
+
+  // It votes just as a rebuild does.
+  claim if result is some(vote) {
+    identical(vote, voting.rebuild(@part.field_names, @offered_copies()))
+  }
+
+  // No value is a guess: most of the voters hold it, and each of those is a copy that its neighbour
+  // offered, and that no other offer is newer than.
+  claim if result is some(vote) {
+    (every field, value in vote.fields { voting.has_majority(vote.sources, field, value) })
+      and every backup in vote.sources {
+        @offers.get(backup.holder) == some(some(backup.record))
+          and every holder in @part.neighbours {
+            if @offers.get(holder) is some(some(offered)) {
+              offered.version <= backup.record.version
+            }
+          }
+      }
+  }
+
   if @own_record() is not none or @silent_neighbours().is_empty() { return none }
   offered = @offered_copies()
   if 2 * offered.size < @part.neighbours.size { return none }
@@ -302,6 +327,7 @@ pub fn Node.provisional_vote(self) -> Rebuild? {
 }
 
 fn Node.offered_copies(self) -> List<Backup> {
+  claim result.size == @part.neighbours.count(neighbour => @offers.get(neighbour) is some(some(_)))
   claim every backup in result { @offers.get(backup.holder) == some(some(backup.record)) }
   claim every backup in result { @part.neighbours.has(backup.holder) }
   claim every i in 0..result.size {

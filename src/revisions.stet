@@ -10,6 +10,19 @@ pub fn find_revised(
   provisional: Map<Text, Text>?,
   values: Map<Text, Text>,
 ) -> List<RevisedField> {
+  claim every found in result {
+    provisional is some(in_use)
+      and field_names.has(found.field)
+      and found.was == in_use.get(found.field)
+      and found.was != values.get(found.field)
+  }
+
+  claim every field in field_names {
+    if provisional is some(in_use) and in_use.get(field) != values.get(field) {
+      any found in result { found.field == field }
+    }
+  }
+
   earlier = provisional else return []
   field_names.filter_map(field => {
     was = earlier.get(field)

@@ -220,6 +220,10 @@ fn Vehicle.schedule_vote(edit self, name: Text, time: Int) {
 }
 
 fn Vehicle.vote_provisionally(edit self, name: Text) {
+  // A vote sends nothing, sets no timer and uses up none of the network's random numbers.
+  claim identical(self, Vehicle { ..old self, boards: @boards, history: @history })
+  claim never uses files
+
   patience = @patience else panic("votes are only scheduled with a patience")
   (vote, revised) = @boards[name].vote_provisionally(@now, patience) else return
   waiting_for = @boards[name].node()?.silent_neighbours() else panic("a board that votes is on")
