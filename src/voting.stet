@@ -25,13 +25,23 @@ fn majority(voters: [Backup], field: Text) -> Text? {
     if has_majority(voters, field, value) { result == value }
   }
 
-  for candidate in voters {
-    value = candidate.record.fields.get(field) else continue
-    votes = voters.count(voter => voter.record.fields.get(field) == value)
-    if 2 * votes > voters.size { return value }
+  // Votes that differ cancel out in pairs, so only the value that's left can have a majority (Boyer
+  // and Moore). A provisional vote is repeated after each answer, so it has to take linear time.
+  var leader: Text? = none, lead = 0
+  for done, voter in voters {
+    invariant lead >= 0 and every value: Text {
+      2 * voters[..done].count(earlier => earlier.record.fields.get(field) == value)
+        <= if leader == value { done + lead } else { done - lead }
+    }
+
+    vote = voter.record.fields.get(field)
+    if lead == 0 { leader = vote }
+    lead += if vote == leader { 1 } else { -1 }
   }
 
-  none
+  winner = try leader
+  votes = voters.count(voter => voter.record.fields.get(field) == winner)
+  if 2 * votes > voters.size { winner } else { none }
 }
 
 pub fn rebuild(field_names: [Text], offered: [Backup]) -> Rebuild {
