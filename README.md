@@ -29,10 +29,29 @@ A rebuild can bring back a value that's out of date or damaged. The modules can'
 | `--delay MS` | the longest that a message takes | 20 |
 | `--random N` | how many random changes, power cuts, damaged copies and replacements to add | 0 |
 | `--seed N` | the random choices, so that a run can be repeated | 1 |
+| `--patience MS` | how long a blank module waits before it takes a provisional configuration, from 0 to 4294967295 | it takes none |
 
-It exits with 0 if every module ends with the right value in every field, 1 if one is still blank or has an undecided field or a wrong value, 2 for a bad scenario or option, and 3 if the disk or the output fails.
+It exits with 0 if every module ends with the right value in every field, 1 if one is still blank or provisional, or has an undecided field or a wrong value, 2 for a bad scenario or option, and 3 if the disk or the output fails.
 
 Each module's flash memory is a real log in a temporary folder, which is removed afterward. A module keeps a few files open, so a vehicle of several hundred may need a higher `ulimit -n`.
+
+## Provisional configurations
+
+A rebuild waits for every neighbour, since a silent one may hold the newest copy. `--patience MS` gives the module something to run on meanwhile. Once it has been on for that long, and at least half of its neighbours have offered a copy, it votes on those just as a rebuild does. This is the workshop example without its last line, so the dashboard stays off:
+
+    grep -v 'on dash' examples/workshop.txt | tmp/main - --patience 300
+
+    1300 ms  engine is running on a provisional configuration, while waiting for dash
+               drew on: gearbox (1.2), brakes (1.2), body (1.2)
+               decided: variant=EU6-20T (3 of 3)
+               decided: calibration=C115 (3 of 3)
+               decided: start_stop=on (3 of 3)
+
+The log gets a warning `provisional`. The module votes again after each further answer, which is reported if it changes a field, and the last answer brings the rebuild. Both reports have a line such as `revised: x (was old)` or `revised: x (had no value)` for each field that differs from what the module had been running on.
+
+A provisional configuration has no version, and is never stored or sent. To its neighbours the module is still blank, and a `set` is skipped. If the run ends that way, the module is listed as `provisional`, with its values and whom it's waiting for, and the exit code is 1 even if every value is right.
+
+Losing power or being replaced forgets the provisional configuration and the answers, and the wait starts again. **The next one may therefore come from older copies than the last did,** if a neighbour that had offered a newer one is silent by then.
 
 ## Scenarios
 
@@ -64,6 +83,13 @@ Of each module:
 - Of the records that are read from its flash at power-on, however many there are, a module starts with the newest for each owner, whole. Of two with one version, it has the later.
 - What's put in a checkpoint of the flash's log is every record that the module holds, and nothing else. A record's bytes read back as that record.
 
+Of a provisional configuration:
+
+- A vote gives a module one just if it's blank, its patience is over, a neighbour is still silent and at least half of them have offered a copy. It's what a rebuild would decide on those copies, so a strict majority of the newest ones hold each value. That the simulation calls for a vote at the right moments is only tested.
+- Taking or revising one touches no file, sends no message and sets no timer. It changes nothing else in the module, whose writes, answers and votes come just from its records and the messages that it receives, as above.
+- No message or change alters it, except that a rebuild or a power cut ends it. A module is powered on without one.
+- The comparison that finds revised fields lists each field that differs, with what it was, and no other field.
+
 Of any two neighbours in a vehicle of any size, after any changes, damaged copies, failed writes, power cycles and replacements, and however messages are lost, duplicated or delayed:
 
 - A module never goes back to a version older than one it has acknowledged, even after a power cycle. Nor is a replacement's copy ever older than what its predecessors acknowledged.
@@ -91,4 +117,6 @@ Of the simulation's verdict, given its right values:
 - Reading scenarios, apart from a proof that each link goes both ways between two different modules.
 - That the simulation keeps track of the right values, and fetches a module's current record to compare with them, whether it's on or off.
 - That a run goes the same way whatever the simulation takes the right values to be.
+- When provisional votes are taken, in what order, and what's reported of them. Random runs are compared with a plain model that looks at every module in every millisecond.
+- That a whole run has the same rebuilds, versions, times, messages, flash contents and exit code with or without `--patience`.
 - The text of the report and the log, and exit codes other than 0. They're compared with a plain count of the votes on generated copies, and with a plain model of the right values on random runs.
