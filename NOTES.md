@@ -1,7 +1,8 @@
 # Notes
 
 ## Open questions about the spec
-None.
+- What should `set NAME as VERSION` do if the module is already at that version or a higher one? The ticket says that the module gets the version, but going back breaks rules 1 and 5, and reusing a version breaks rule 7. For now the change is skipped, even if it only repeats the values that the module has.
+- May a change give a higher generation than the part's own, such as 3.7 for the first part? For now it may, as the ticket says. To keep rule 7, the next replacement is then generation 4, and not 2. So a generation no longer always counts the parts.
 
 ## Rules that must always hold
 1. A module never goes back to a version older than one it has acknowledged, even after a power cycle, and however long its log is.
@@ -16,6 +17,7 @@ None.
 10. A provisional configuration never leaves its module: it's never stored, sent or counted in a vote.
 11. With or without `--patience`, a run has the same rebuilds, versions, times, messages and exit code.
 12. A provisional value is never a guess: a strict majority of the newest copies offered so far hold it.
+13. A change that's stored has just the version that its line gives, if it gives one.
 
 ## Other rules
 - A vehicle starts as it leaves the factory: every module is on, at version 1.1, with every backup in place.
@@ -28,7 +30,9 @@ None.
 - The rebuild ends a provisional configuration. Losing power or being replaced forgets it, so what follows has no `revised` lines for it. A rebuild that's cut `after-write` does have them.
 - A change that no neighbour offers to the replacement is lost with the module that made it.
 - A replaced part's last update may reach a neighbour after that neighbour has answered the blank module. It's stored and acknowledged, and then lost when the rebuild's higher version overwrites it. No version goes back, but the values do, and are reported as wrong.
-- Each part is told its generation when it's fitted, which is higher than that of every earlier part in that place.
+- Each part is told its generation when it's fitted. That's one more than its predecessor's, or than that of the last version that its predecessor stored, if that's higher.
+- A change that gives a version is skipped unless that's higher than the module's own. If the module is also off, blank or provisional, that's the reason that's noted. A skipped change leaves a planned cut for the next write.
+- A version's numbers may have leading zeros, so `1.07` is 1.7. Only a version that's written in a line is limited to 4294967295: a plain `set` or a replacement counts on past it.
 - Of two records with one version, the one that arrives later is kept. So an owner that sends its record again repairs a damaged copy.
 - A rebuilt configuration is issued as a new version, which replaces the neighbours' copies. If a field was undecided, the values that they disagreed on are then only in the report.
 - An undecided field has no value until it's set, and later rebuilds report it as undecided too. A copy that has no value for a field still counts toward the total in that field's vote.
