@@ -79,19 +79,28 @@ spec fn Node.has_written_own_record(self) -> Bool {
   }
 }
 
-// Issues a new version with these values, and returns it. A blank module refuses, and returns none.
-pub fn Node.change(edit self, values: Map<Text, Text>) -> Version? {
+// Issues these values as the `given` version, or else as the next one, and returns that version. It
+// refuses, and returns none, if the module is blank or has already reached the given version.
+pub fn Node.change(edit self, values: Map<Text, Text>, given: Version? = none) -> Version? {
   claim @store.is_not_behind(old @store)
   claim @changes_only_own_record(old self)
-  claim if succeeds { (result is none) == not (old @store).held.has(@part.name) }
+  claim if succeeds {
+    (result is none)
+      == (not (old @store).held.has(@part.name)
+        or (given is some(version) and (old @store).has_at_least(@part.name, version)))
+  }
+
   claim if fails { Flash.write failed _ }
   claim if fails or result is none { identical(self, old self) }
 
-  // The new record has the next version and the given values, and keeps its other fields.
+  // The new record has the given version or else the next, and these values, and keeps its other
+  // fields.
   claim if succeeds and result is some(version) {
     (old @store).held.get(@part.name) is some(earlier)
-      and version.generation == earlier.version.generation
-      and version.revision == earlier.version.revision + 1
+      and version == (given else Version {
+        generation: earlier.version.generation,
+        revision: earlier.version.revision + 1,
+      })
       and @store.held.get(@part.name) is some(issued)
       and issued.version == version
       and every field: Text {
@@ -99,11 +108,22 @@ pub fn Node.change(edit self, values: Map<Text, Text>) -> Version? {
       }
   }
 
+  // Whatever version is asked for, a module never goes back to one or uses one twice.
+  claim before Flash.write(entry) {
+    not (old @store).has_at_least(entry.owner, entry.record.version)
+  }
+
   // It's in the flash before any neighbour can hear of it, so a power cycle can't free its version.
   claim if succeeds and result is not none { @has_written_own_record() }
 
   var record = copy try @own_record()
-  record.version.revision += 1
+  if given is some(version) {
+    if version <= record.version { return none }
+    record.version = version
+  } else {
+    record.version.revision += 1
+  }
+
   for field, value in values { record.fields[field] = value }
   @store.keep(Entry { owner: @part.name, record })
   record.version

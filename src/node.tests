@@ -80,6 +80,25 @@ test "a change is sent to each neighbour until it acknowledges that version" {
   expect engine.awaited() == "body dash"
 }
 
+test "a change gets the version that it's given, and the next one goes on from there" {
+  var engine = factory_engine()
+  given = each(version(1, 2), version(1, 7), version(3, 1))
+  expect engine.change(Map.of_pairs([("trim", "2")]), given) == given
+  expect Flash.entries.map(entry => entry.record)
+    == [record(given.generation, given.revision, "variant=EU trim=2")]
+  expect engine.change(Map.of_pairs([("trim", "3")]))
+    == version(given.generation, given.revision + 1)
+}
+
+test "a change is refused if the module has already reached its version" {
+  var engine = factory_engine()
+  _ = engine.change(Map.of_pairs([("trim", "2")]), version(2, 7))
+  given = each(version(2, 7), version(2, 6), version(1, 8))
+  expect engine.change(Map.of_pairs([("trim", "3")]), given) is none
+  expect engine.own_record() == record(2, 7, "variant=EU trim=2")
+  expect Flash.entries.size == 1
+}
+
 test "a change that can't be stored is neither held nor sent" {
   var engine = factory_engine()
   Flash.is_broken = true
@@ -90,6 +109,7 @@ test "a change that can't be stored is neither held nor sent" {
 test "a blank module refuses a change" {
   var engine = blank_engine()
   expect engine.change(Map.of_pairs([("trim", "2")])) is none
+  expect engine.change(Map.of_pairs([("trim", "2")]), version(2, 7)) is none
 }
 
 test "a request is answered with the asker's copy and the module's own record" {
