@@ -101,14 +101,16 @@ pub fn Board.power_on(edit self, now: Int) {
 
 pub fn Board.power_off(edit self) { @running = none }
 
-// Swaps the part for a blank one, which is off.
+// Swaps the part for a blank one, which is off. A change may have taken the old part's record into
+// a later generation than its own, and the new part's versions have to be above that too.
 pub fn Board.replace(edit self) {
   claim if succeeds { @part.generation > old @part.generation and @running is none }
   claim identical(@part, Part { ..old @part, generation: @part.generation })
 
+  last_issued = @held(@part.name)?.version else @part.first_version()
   @power_off()
   io.remove_tree(@folder)
-  @part.generation += 1
+  @part.generation = max(@part.generation, last_issued.generation) + 1
   program_flash(@folder, [])
 }
 
@@ -167,7 +169,7 @@ pub data Reaction {
   cut: CutPoint? = none,
 }
 
-pub type Input = change(values: Map<Text, Text>) | message(Message)
+pub type Input = change(values: Map<Text, Text>, version: Version?) | message(Message)
 
 // A board that's off does nothing.
 pub fn Board.react(edit self, input: Input) -> Reaction {
@@ -212,7 +214,7 @@ pub fn Board.react(edit self, input: Input) -> Reaction {
 
 fn run_node(edit node: Node, input: Input, edit reaction: Reaction) {
   match input {
-    :change(values) => reaction.new_version = node.change(values)
+    :change(values, version) => reaction.new_version = node.change(values, version)
     :message(message) => {
       reaction.reply = node.receive(message)
       reaction.rebuild = node.rebuild_if_ready()

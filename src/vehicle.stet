@@ -136,7 +136,7 @@ fn Vehicle.carry_out(edit self, name: Text, action: Action) {
 
   edit target = @boards[name]
   match action {
-    :set(values) => @feed(name, :change(values))
+    :set(values) => @feed(name, :change(values, none))
     :power_off => {
       target.power_off()
       @note(name, :powered_off)
@@ -199,7 +199,7 @@ fn Vehicle.feed(edit self, name: Text, input: Input) {
     @schedule_vote(name, @now)
   }
 
-  if input is :change(values) and reaction.new_version is some(version) {
+  if input is :change(values, _) and reaction.new_version is some(version) {
     for field, value in values { @right_values[name][field] = value }
     @note(name, :changed(version))
   }
