@@ -61,7 +61,8 @@ A scenario is a file, or `-` for standard input. Words are separated by spaces, 
 |-|-|
 | `module NAME FIELD=VALUE...` | A module, with its factory configuration. |
 | `link NAME NEIGHBOUR...` | NAME and each NEIGHBOUR keep copies of each other. Every module needs a link. |
-| `at TIME set NAME FIELD=VALUE...` | The module's configuration changes. |
+| `at TIME set NAME FIELD=VALUE...` | The module's configuration changes, and gets the next version. |
+| `at TIME set NAME as VERSION FIELD=VALUE...` | The same, but it gets VERSION: two numbers from 1 to 4294967295, as in `1.7`. It's skipped if the module is already at that version or a higher one. |
 | `at TIME off NAME` | It's powered off. |
 | `at TIME off NAME before-write` | It loses power during its next update, just before storing it. |
 | `at TIME off NAME after-write` | The same, once it has stored the update and before it can tell anyone. |

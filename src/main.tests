@@ -401,7 +401,7 @@ fn Audit.check_note(edit self, lines: [Text]) {
   is_skipped = lines[0].contains("wasn't changed") or lines[0].contains("just before storing")
   next_change = @changes_left.find_where(event => "{event.time}" == time and event.name == name)
   if (is_stored or is_skipped) and next_change is some(at) {
-    :set(values) = @changes_left.remove(at).action else panic("that's a change")
+    :set(values, _) = @changes_left.remove(at).action else panic("that's a change")
     if is_stored {
       for field, value in values { @right[name][field] = value }
     }
@@ -429,7 +429,7 @@ fn expect_true_verdicts(plan: Scenario, result: CommandResult) {
 
   var audit = Audit {
     right: Map.of_pairs(plan.modules.map((name, design) => (name, design.fields))),
-    changes_left: plan.events.filter(event => event.action is :set(_)),
+    changes_left: plan.events.filter(event => event.action is :set(_, _)),
   }
 
   for lines in notes { audit.check_note(lines) }
@@ -1221,5 +1221,257 @@ test "with or without a patience, a run has the same events, messages and exit c
     expect patient.stdout.lines().last() == plain.stdout.lines().last()
     expect patient.exit_code == plain.exit_code
     expect_true_verdicts(scenario.parse(input), patient)
+  })
+}
+
+test "a change has the version that its line gives, in the report and in the neighbours' copies"
+    with scenarios {
+  input = """
+    module engine  variant=EU6-20T calibration=C114 start_stop=on
+    module gearbox variant=DCT7 calibration=G21
+    module brakes  variant=ESC9 hill_hold=on
+    module body    variant=estate tow_hitch=off
+    module dash    units=km language=de
+
+    link engine gearbox brakes body dash
+    link body gearbox brakes dash
+
+    at 100  off dash
+    at 200  set engine as 1.7 calibration=C120
+    at 1000 replace engine
+    at 1500 on dash
+    """
+
+  with_tool(() => {
+    result = run_command("-", input: input)
+    expect result.exit_code == 0
+    expect result.stdout == """
+          100 ms  dash was powered off
+          200 ms  engine changed to version 1.7
+         1000 ms  engine was replaced with a blank module
+         1500 ms  dash was powered on
+         1533 ms  engine rebuilt its configuration, as version 2.1
+                    drew on: gearbox (1.7), brakes (1.7), body (1.7)
+                    too old: dash (1.1)
+                    decided: variant=EU6-20T (3 of 3)
+                    decided: calibration=C120 (3 of 3)
+                    decided: start_stop=on (3 of 3)
+
+      At the end:
+      engine   on  2.1  variant=EU6-20T calibration=C120 start_stop=on
+      gearbox  on  1.1  variant=DCT7 calibration=G21
+      brakes   on  1.1  variant=ESC9 hill_hold=on
+      body     on  1.1  variant=estate tow_hitch=off
+      dash     on  1.1  units=km language=de
+
+      Messages: 108 sent, 10 lost, 10 duplicated
+
+      """
+  })
+}
+
+test "a plain change goes on from a given version" with scenarios {
+  input = """
+    module a x=1 y=1
+    module b k=1
+    module c k=1
+    link a b c
+    at 100 set a as 1.9 x=2
+    at 200 off c
+    at 300 set a y=3
+    at 400 replace a
+    at 500 on c
+    """
+
+  with_tool(() => {
+    result = run_command("- {perfect_network}", input: input)
+    expect result.exit_code == 0
+    expect result.stdout == """
+          100 ms  a changed to version 1.9
+          200 ms  c was powered off
+          300 ms  a changed to version 1.10
+          400 ms  a was replaced with a blank module
+          500 ms  c was powered on
+          500 ms  a rebuilt its configuration, as version 2.1
+                    drew on: b (1.10)
+                    too old: c (1.9)
+                    decided: x=2 (1 of 1)
+                    decided: y=3 (1 of 1)
+
+      At the end:
+      a  on  2.1  x=2 y=3
+      b  on  1.1  k=1
+      c  on  1.1  k=1
+
+      Messages: 25 sent, 0 lost, 0 duplicated
+
+      """
+  })
+}
+
+test "a replacement can be given any later revision, up to the largest" with scenarios {
+  input = """
+    module a x=1 y=1
+    module b k=1
+    module c k=1
+    link a b c
+    at 100 replace a
+    at 200 set a as 2.40 x=2
+    at 300 replace a
+    at 400 set a as 3.4294967295 y=5
+    """
+
+  with_tool(() => {
+    result = run_command("- {perfect_network}", input: input)
+    expect result.exit_code == 0
+    expect result.stdout == """
+          100 ms  a was replaced with a blank module
+          100 ms  a rebuilt its configuration, as version 2.1
+                    drew on: b (1.1), c (1.1)
+                    decided: x=1 (2 of 2)
+                    decided: y=1 (2 of 2)
+          200 ms  a changed to version 2.40
+          300 ms  a was replaced with a blank module
+          300 ms  a rebuilt its configuration, as version 3.1
+                    drew on: b (2.40), c (2.40)
+                    decided: x=2 (2 of 2)
+                    decided: y=1 (2 of 2)
+          400 ms  a changed to version 3.4294967295
+
+      At the end:
+      a  on  3.4294967295  x=2 y=5
+      b  on  1.1           k=1
+      c  on  1.1           k=1
+
+      Messages: 36 sent, 0 lost, 0 duplicated
+
+      """
+  })
+}
+
+test "a given version is taken just if the change is stored before the power fails" with scenarios {
+  input = """
+    module a x=1 y=1
+    module b k=1
+    module c k=1
+    link a b c
+    at 100 off a before-write
+    at 200 set a as 1.20 x=2
+    at 300 on a
+    at 400 set a y=2
+    at 500 off a after-write
+    at 600 set a as 1.30 y=3
+    at 700 on a
+    at 800 set a y=4
+    """
+
+  with_tool(() => {
+    result = run_command("- {perfect_network}", input: input)
+    expect result.exit_code == 0
+    expect result.stdout == """
+          200 ms  a lost power just before storing an update
+          300 ms  a was powered on
+          400 ms  a changed to version 1.2
+          600 ms  a changed to version 1.30
+          600 ms  a lost power just after storing an update
+          700 ms  a was powered on
+          800 ms  a changed to version 1.31
+
+      At the end:
+      a  on  1.31  x=1 y=4
+      b  on  1.1   k=1
+      c  on  1.1   k=1
+
+      Messages: 24 sent, 0 lost, 0 duplicated
+
+      """
+  })
+}
+
+test "a change with a version is skipped if the module is off, blank or provisional"
+    with scenarios {
+  input = """
+    module a x=1 y=1
+    module b k=1
+    module c k=1
+    link a b c
+    at 100 off c
+    at 110 set c as 1.5 k=2
+    at 200 replace a
+    at 250 set a as 2.5 x=2
+    at 400 set a as 2.6 x=3
+    at 500 on c
+    at 600 set a as 2.7 y=4
+    """
+
+  with_tool(() => {
+    result = run_command("- {perfect_network} --patience 100", input: input)
+    expect result.exit_code == 0
+    expect result.stdout == """
+          100 ms  c was powered off
+          110 ms  c wasn't changed, since it's off
+          200 ms  a was replaced with a blank module
+          250 ms  a wasn't changed, since it's blank
+          300 ms  a is running on a provisional configuration, while waiting for c
+                    drew on: b (1.1)
+                    decided: x=1 (1 of 1)
+                    decided: y=1 (1 of 1)
+          400 ms  a wasn't changed, since its configuration is provisional
+          500 ms  c was powered on
+          500 ms  a rebuilt its configuration, as version 2.1
+                    drew on: b (1.1), c (1.1)
+                    decided: x=1 (2 of 2)
+                    decided: y=1 (2 of 2)
+          600 ms  a changed to version 2.7
+
+      At the end:
+      a  on  2.7  x=1 y=4
+      b  on  1.1  k=1
+      c  on  1.1  k=1
+
+      Messages: 23 sent, 0 lost, 0 duplicated
+
+      """
+  })
+}
+
+test "a field may be called as" with scenarios {
+  input = """
+    module a as=off x=1
+    module b k=1
+    link a b
+    at 100 set a as=on
+    at 200 set a as 1.12 as=auto x=2
+    """
+
+  with_tool(() => {
+    result = run_command("- {perfect_network}", input: input)
+    expect result.exit_code == 0
+    expect result.stdout == """
+          100 ms  a changed to version 1.2
+          200 ms  a changed to version 1.12
+
+      At the end:
+      a  on  1.12  as=auto x=2
+      b  on  1.1   k=1
+
+      Messages: 8 sent, 0 lost, 0 duplicated
+
+      """
+  })
+}
+
+test "a bad version, or one with no value after it, exits with 2" with scenarios {
+  modules = "module a x=1 y=1\nmodule b k=1\nmodule c k=1\nlink a b c\n"
+  with_tool(() => {
+    expect run_command("-", input: modules + "at 100 set a as 1.0 x=2\n") == CommandResult {
+      exit_code: 2,
+      stderr: "peer-backup: line 5: the version has to be two numbers from 1 to 4294967295, as in 1.7\n",
+    }
+
+    expect run_command("-", input: modules + "at 100 set a as 1.7\n") == CommandResult {
+      exit_code: 2,
+      stderr: "peer-backup: line 5: expected set NAME as VERSION FIELD=VALUE...\n",
+    }
   })
 }

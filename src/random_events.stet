@@ -12,7 +12,7 @@ pub fn generate(plan: Scenario, count: u32, mean_gap: Int, edit rng: random.Rng)
     name = pick(names, edit rng)
     neighbour = pick(plan.modules[name].neighbours.keys(), edit rng)
     field = pick(plan.modules[name].fields.keys(), edit rng)
-    change = Event { time, name, action: :set(Map.of_pairs([(field, "value{number}")])) }
+    change = Event { time, name, action: :set(Map.of_pairs([(field, "value{number}")]), none) }
     power_returns = time + rng.between(1, 2 * mean_gap)
 
     match rng.below(10) {

@@ -73,18 +73,19 @@ fn describe_outcome(note: Note) -> Text {
 }
 
 table past_participle(action: Action) -> Str {
-  :set(_)                     => "changed"
+  :set(_, _)                  => "changed"
   :power_off or :cut_power(_) => "powered off"
   :power_on                   => "powered on"
   :replace                    => "replaced"
   :damage(_, _)               => "given a damaged copy"
 }
 
-table reason(refusal: Refusal) -> Str {
+table reason(refusal: Refusal) -> Text {
   :is_off         => "it's off"
   :is_on          => "it's on"
   :is_blank       => "it's blank"
   :is_provisional => "its configuration is provisional"
+  :is_at(version) => "it's already at version {version}"
   :has_no_copy    => "it has no copy yet"
 }
 

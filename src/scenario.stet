@@ -1,5 +1,6 @@
 // A scenario describes a vehicle's modules and what happens to them. README.md gives its format.
 import system
+import ./records { Version }
 
 // A module as it leaves the factory.
 pub data Design { fields: Map<Text, Text>, neighbours: Set<Text> = Set() }
@@ -8,7 +9,7 @@ pub data Design { fields: Map<Text, Text>, neighbours: Set<Text> = Set() }
 pub type CutPoint = before_write | after_write
 
 pub type Action =
-  | set(values: Map<Text, Text>)
+  | set(values: Map<Text, Text>, version: Version?)  // With none, it takes the next version.
   | power_off
   | cut_power(CutPoint)  // at the module's next write
   | power_on
@@ -119,10 +120,24 @@ fn parse_time(word: Str) -> u32 {
   fail BadLine { problem: "the time has to be from 0 to 4294967295 milliseconds" }
 }
 
+fn parse_version(word: Str) -> Version {
+  (first, second) = word.cut('.')
+  Version {
+    generation: parse_version_number(first),
+    revision: parse_version_number(second else ""),
+  }
+}
+
+fn parse_version_number(digits: Str) -> u32 {
+  if digits.to_u64() is some(number) and 1 <= number <= 4294967295 { return u32(number) }
+  fail BadLine { problem: "the version has to be two numbers from 1 to 4294967295, as in 1.7" }
+}
+
 fn Scenario.parse_action(self, name: Str, verb: Str, details: [Str]) -> Action {
   design = @design(name)
   match (verb, details) {
-    ("set", [_, ..]) => :set(design.parse_changes(details))
+    ("set", ["as", ..]) => design.parse_versioned_change(details[1..])
+    ("set", [_, ..]) => :set(design.parse_changes(details), none)
     ("off", []) => :power_off
     ("off", ["before-write"]) => :cut_power(:before_write)
     ("off", ["after-write"]) => :cut_power(:after_write)
@@ -146,6 +161,16 @@ table expected_form(verb: Str) -> Str {
   "replace" => "expected replace NAME"
   "damage"  => "expected damage NAME OWNER FIELD=VALUE..."
   else      => "expected set, off, on, replace or damage"
+}
+
+// `words` are those after `as`. A bad version is reported even if no value follows it.
+fn Design.parse_versioned_change(self, words: [Str]) -> Action {
+  version = words.first().map(word => parse_version(word))
+  if words.size < 2 {
+    fail BadLine { problem: "expected set NAME as VERSION FIELD=VALUE..." }
+  }
+
+  :set(@parse_changes(words[1..]), version)
 }
 
 fn Design.parse_changes(self, words: [Str]) -> Map<Text, Text> {

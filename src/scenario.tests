@@ -9,7 +9,7 @@ test "modules, links and events are read, and comments are skipped" {
     == Design { fields: Map.of_pairs([("x", "1")]), neighbours: Set.of(["b"]) }
   expect scenario.modules["b"].neighbours == Set.of(["a"])
   expect scenario.events == [
-    Event { time: 9, name: "b", action: :set(Map.of_pairs([("z", "4")])) },
+    Event { time: 9, name: "b", action: :set(Map.of_pairs([("z", "4")]), none) },
     Event { time: 5, name: "a", action: :power_off },
     Event { time: 6, name: "a", action: :power_on },
     Event { time: 7, name: "b", action: :replace },
@@ -48,6 +48,45 @@ test problem_with {
   "at 1#2 off a"            => "line 4: the time has to be from 0 to 4294967295 milliseconds"
   "at 1 off a after-write#" => "line 4: expected off NAME [before-write|after-write]"
   "at 1 set a y=1"          => "line 4: that module has no field y"
+  "at 1 set a as"           => "line 4: expected set NAME as VERSION FIELD=VALUE..."
+  "at 1 set a as 1.7 #x=2"  => "line 4: expected set NAME as VERSION FIELD=VALUE..."
+  "at 1 set a as 1.7 x"     => "line 4: expected FIELD=VALUE, but found x"
+  "at 1 set a as 1.7 y=1"   => "line 4: that module has no field y"
+  "at 1 set a x=2 as 1.7"   => "line 4: expected FIELD=VALUE, but found as"
+}
+
+test parse_version {
+  "1.1"                   => Version { generation: 1, revision: 1 }
+  "2.10"                  => Version { generation: 2, revision: 10 }
+  "01.07"                 => Version { generation: 1, revision: 7 }
+  "4294967295.4294967295" => Version { generation: 4294967295, revision: 4294967295 }
+}
+
+test "a bad version is refused, whether or not a value follows it" {
+  word = each(
+    "1",
+    "1.",
+    ".1",
+    ".",
+    "1.2.3",
+    "1..2",
+    "1,7",
+    "0.1",
+    "1.0",
+    "+1.7",
+    "1.+7",
+    "1.-7",
+    "1.7#",
+    "1.1_0",
+    "1.\u{667}",
+    "4294967296.1",
+    "1.4294967296",
+    "1.18446744073709551623",
+    "as",
+    "x=2",
+  )
+  expect problem_with("at 1 set a as {word} {each("", "x=2")}")
+    == "line 4: the version has to be two numbers from 1 to 4294967295, as in 1.7"
 }
 
 expect parse("# nothing") fails Invalid { line: none, .. }
@@ -90,6 +129,7 @@ test "every word of every kind of line is read whole, and no comment is" (
     "module other x=1",
     "link other {name}",
     "at 1 set {name} {field}={value}",
+    "at 1 set {name} as 2.10 {field}={value}",
     "at 2 damage other {name} {field}={value}",
     "at 3 off {name} after-write",
     "at 4 off {name}",
@@ -108,7 +148,8 @@ test "every word of every kind of line is read whole, and no comment is" (
   }
 
   expect scenario.events == [
-    Event { time: 1, name, action: :set(values) },
+    Event { time: 1, name, action: :set(values, none) },
+    Event { time: 1, name, action: :set(values, Version { generation: 2, revision: 10 }) },
     Event { time: 2, name: "other", action: :damage(name, values) },
     Event { time: 3, name, action: :cut_power(:after_write) },
     Event { time: 4, name, action: :power_off },

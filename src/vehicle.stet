@@ -15,7 +15,7 @@ import ./voting { Rebuild }
 
 const min_resend_interval = 10
 
-pub type Refusal = is_off | is_on | is_blank | is_provisional | has_no_copy
+pub type Refusal = is_off | is_on | is_blank | is_provisional | is_at(Version) | has_no_copy
 
 pub type Outcome =
   | changed(Version)
@@ -124,10 +124,13 @@ fn refusal(target: Board, action: Action) -> Refusal? {
     :replace => none
     :power_on => if target.is_on() and not target.has_planned_cut() { :is_on } else { none }
     _ if not target.is_on() => :is_off
-    :set(_) if target.provisional() is not none => :is_provisional
-    :set(_) if target.held(target.part.name) is none => :is_blank
+    :set(_, _) if target.provisional() is not none => :is_provisional
+    :set(_, given) => {
+      own = target.held(target.part.name) else return :is_blank
+      if given is some(version) and version <= own.version { :is_at(own.version) } else { none }
+    }
     :damage(owner, _) if target.held(owner) is none => :has_no_copy
-    :set(_) | :damage(_, _) | :power_off | :cut_power(_) => none
+    :damage(_, _) | :power_off | :cut_power(_) => none
   }
 }
 
@@ -136,7 +139,7 @@ fn Vehicle.carry_out(edit self, name: Text, action: Action) {
 
   edit target = @boards[name]
   match action {
-    :set(values) => @feed(name, :change(values, none))
+    :set(values, version) => @feed(name, :change(values, version))
     :power_off => {
       target.power_off()
       @note(name, :powered_off)

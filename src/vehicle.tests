@@ -100,7 +100,7 @@ test "events happen in order of time, and those that can't are refused" {
   car = run(
     "at 5 on body\nat 1 off body\nat 1 off body\nat 2 set body doors=3\nat 6 on body\nat 7 replace body\nat 7 set body doors=3"
   )
-  change = Action.set(Map.of_pairs([("doors", "3")]))
+  change = Action.set(Map.of_pairs([("doors", "3")]), none)
   expect car.history.first_items(7).map(note => note.outcome) == [
     :powered_off,
     :refused(:power_off, :is_off),
