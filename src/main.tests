@@ -1,5 +1,7 @@
 // These tests run the real main on a simulated machine.
 import server/scenarios { CommandResult, run_command }
+import ./records { Version }
+import ./samples { draw_version, version }
 import ./scenario { Event }
 
 const three_modules = """
@@ -1473,5 +1475,97 @@ test "a bad version, or one with no value after it, exits with 2" with scenarios
       exit_code: 2,
       stderr: "peer-backup: line 5: expected set NAME as VERSION FIELD=VALUE...\n",
     }
+  })
+}
+
+test "a change to a version that's been reached is skipped, and leaves a cut for the next"
+    with scenarios {
+  with_tool(() => {
+    result = run_events("""
+      at 10 set engine as 2.7 trim=2
+      at 20 off engine after-write
+      at 30 set engine as {each("2.7", "2.6", "1.9")} variant=US
+      at 40 set engine trim=3
+      at 50 set engine as 1.1 variant=US
+      """)
+    expect result.exit_code == 0
+    expect result.stdout.lines().first_items(8).map(line => line.trim()) == [
+      "10 ms  engine changed to version 2.7",
+      "30 ms  engine wasn't changed, since it's already at version 2.7",
+      "40 ms  engine changed to version 2.8",
+      "40 ms  engine lost power just after storing an update",
+      "50 ms  engine wasn't changed, since it's off",
+      "",
+      "At the end:",
+      "engine  off  2.8  variant=EU trim=3",
+    ]
+  })
+}
+
+test "a rebuild is above a version of a later generation, and so replaces its copies"
+    with scenarios {
+  generation = each(2, 3, 4294967295)
+  with_tool(() => {
+    result = run_events("""
+      at 10 set engine as {generation}.1 trim=2
+      at 20 {each("off", "on")} engine
+      at 30 replace engine
+      at 40 set engine trim=3
+      at 50 replace engine
+      """)
+    expect result.exit_code == 0
+    expect result.stdout.contains("rebuilt its configuration, as version {generation + 1}.1\n")
+    expect result.stdout.contains("drew on: body ({generation + 1}.2), dash ({generation + 1}.2)\n")
+    expect result.stdout.contains("engine  on  {generation + 2}.1  variant=EU trim=3\n")
+  })
+}
+
+test "a plain change goes on from the largest version that a line can give" with scenarios {
+  with_tool(() => {
+    result = run_events("at 10 set engine as 1.4294967295 trim=2\nat 20 set engine trim=3")
+    expect result.stdout.contains("20 ms  engine changed to version 1.4294967296\n")
+  })
+}
+
+// A plain model of the versions, which follows a report from its top. No two events may share a
+// time.
+fn expect_true_versions(plan: Scenario, report: Str) {
+  var latest = Map.of(plan.modules.keys(), name => (name, version(1, 1)))
+  for line in report.lines() {
+    (time, some(rest)) = line.trim().cut_text(" ms  ") else continue
+    (name, some(note)) = rest.cut(' ') else panic("a note has a name")
+    action = plan.events.first_where(event => "{event.time}" == time)?.action
+    given: Version? = if action is some(:set(_, wanted)) { wanted } else { none }
+    earlier = copy latest[name]
+    if note.starts_with("changed") {
+      latest[name] = given else version(earlier.generation, earlier.revision + 1)
+      expect note == "changed to version {latest[name]}" and latest[name] > earlier
+    } else if note.contains("already") {
+      expect note == "wasn't changed, since it's already at version {earlier}"
+      expect given is some(wanted) and wanted <= earlier
+    } else if note.starts_with("was replaced") {
+      latest[name] = version(earlier.generation + 1, 1)
+    } else if note.starts_with("rebuilt") {
+      expect note == "rebuilt its configuration, as version {earlier}"
+    }
+  }
+}
+
+test "versions and right values are as in the plain models, whatever versions the changes give"
+    with scenarios {
+  set_time_limit(120s)
+  seed = each(0..60)
+  var rng = random.new(seed), input = copy four_modules
+  for line in draw_events(10 + seed / 2, edit rng).lines() {
+    var words = line.words().map(word => copy word)
+    if words[2] == "set" and rng.chance(0.75) { words.insert(4, "as {draw_version(edit rng)}") }
+    input.add("{words.join(" ")}\n")
+  }
+
+  options = if seed % 2 == 0 { perfect_network } else { "--loss 30 --seed {seed}" }
+  with_tool(() => {
+    result = run_command("- {options}", input: input)
+    expect_true_versions(scenario.parse(input), result.stdout)
+    expect_true_verdicts(scenario.parse(input), result)
   })
 }

@@ -7,6 +7,7 @@ import ./flash_log
 import ./network { Conditions }
 import ./random_events
 import ./records { Record, Version }
+import ./samples { draw_version }
 import ./scenario { Scenario }
 import ./vehicle { Vehicle }
 
@@ -124,6 +125,19 @@ fn varied_vehicle(seed: Int) -> Vehicle {
   busy_vehicle(seed, modules, networks[seed / 6 % networks.size])
 }
 
+// Most of the changes give their version, which may be of any generation.
+fn versioned_vehicle(seed: Int) -> Vehicle {
+  var plan = scenario.parse(design), rng = random.stream(seed, 1)
+  plan.events = random_events.generate(plan, 40, rng.between(5, 60), edit rng)
+  for edit event in plan.events {
+    if event.action is :set(values, _) and rng.chance(0.75) {
+      event.action = :set(values, draw_version(edit rng))
+    }
+  }
+
+  Vehicle.new(plan, bad_network, seed, "car")
+}
+
 fn expect_word_kept(take car: Vehicle) {
   always(
     () => Monitor.has_kept_its_word(),
@@ -141,6 +155,11 @@ test "no module falls below a version that it acknowledged" {
 test "no module falls below a version that it acknowledged, in any shape of vehicle" {
   set_time_limit(120s)
   expect_word_kept(varied_vehicle(each(0..24)))
+}
+
+test "no module falls below a version that it acknowledged, whatever versions the changes give" {
+  set_time_limit(120s)
+  expect_word_kept(versioned_vehicle(each(0..12)))
 }
 
 // The engine's changes overtake each other, so older ones are still on their way to the new body.
@@ -208,6 +227,11 @@ test "copies are true, and current in the end, in any shape of vehicle" {
   expect_true_copies(varied_vehicle(each(24..48)))
 }
 
+test "copies are true, and current in the end, whatever versions the changes give" {
+  set_time_limit(120s)
+  expect_true_copies(versioned_vehicle(each(12..24)))
+}
+
 // What a neighbour of a replaced module had acknowledged at that moment.
 data Promise { holder: Text, generation: Int, version: Version }
 
@@ -248,6 +272,11 @@ test "a rebuild is as new as anything that a surviving neighbour had acknowledge
 test "a rebuild is as new as what was acknowledged, in any shape of vehicle" {
   set_time_limit(120s)
   _ = expect_promises_kept(varied_vehicle(each(48..72)))
+}
+
+test "a rebuild is as new as what was acknowledged, whatever versions the changes give" {
+  set_time_limit(120s)
+  _ = expect_promises_kept(versioned_vehicle(each(24..36)))
 }
 
 // Each part is changed and replaced so soon that offers to it may still be on their way.

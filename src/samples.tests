@@ -1,5 +1,6 @@
 // Helpers that several modules' tests share.
 import error
+import random
 import ./records { Record, Version }
 import ./storage { Entry, Flash }
 
@@ -14,6 +15,11 @@ pub fn record(generation: Int, revision: Int, fields: Str) -> Record {
   }
 
   Record { version: version(generation, revision), fields: values }
+}
+
+// These are small enough that a module is often at, just below or just above the one that's drawn.
+pub fn draw_version(edit rng: random.Rng) -> Version {
+  version(rng.between(1, 4), rng.between(1, 4))
 }
 
 // A flash memory that lists what's written to it, and fails every write while `is_broken` is set.
