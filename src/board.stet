@@ -106,6 +106,13 @@ pub fn Board.power_off(edit self) { @running = none }
 pub fn Board.replace(edit self) {
   claim if succeeds { @part.generation > old @part.generation and @running is none }
   claim identical(@part, Part { ..old @part, generation: @part.generation })
+  claim if succeeds {
+    any Board.held(fitted, owner) returned own {
+      identical(fitted, old self)
+        and owner == @part.name
+        and if own is some(record) { @part.generation > record.version.generation }
+    }
+  }
 
   last_issued = @held(@part.name)?.version else @part.first_version()
   @power_off()
@@ -176,6 +183,15 @@ pub fn Board.react(edit self, input: Input) -> Reaction {
   // A reply is always the node's own, and none gets out once the power has failed.
   claim if succeeds and result.reply is some(body) {
     @running is not none and any Node.receive(_, _) returned reply { reply == body }
+  }
+
+  // A change that's stored has just the version that it gives.
+  claim if succeeds and input is :change(_, some(given)) and result.new_version is some(issued) {
+    issued == given
+  }
+
+  claim before Flash.write(entry) {
+    if input is :change(_, some(given)) { entry.record.version == given }
   }
 
   // No rebuild goes unreported, even if the power fails just after it's saved.

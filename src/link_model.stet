@@ -38,7 +38,7 @@ pub type Link {
     agree(body.senders_record(), @owner.node.store.held.get(@name()))
   }
   claim @is_wired()
-  claim @owner_keeps_its_generation()
+  claim @owner_is_not_below_its_generation()
   claim @all_copies_were_issued()
   claim every body in @to_owner { is_current_or_old(body, @holder, @owner) }
   claim every body in @to_holder { is_current_or_old(body, @owner, @holder) }
@@ -66,12 +66,12 @@ spec fn has_reached(owner: Module, version: Version) -> Bool {
     or owner.node.store.has_at_least(owner.node.part.name, version)
 }
 
-spec fn Link.owner_keeps_its_generation(self) -> Bool {
+spec fn Link.owner_is_not_below_its_generation(self) -> Bool {
   generation = @owner.node.part.generation
   (every entry in @owner.saved {
-    if entry.owner == @name() { entry.record.version.generation == generation }
+    if entry.owner == @name() { entry.record.version.generation >= generation }
   })
-    and if @owner.node.store.held.get(@name()) is some(own) { own.version.generation == generation }
+    and if @owner.node.store.held.get(@name()) is some(own) { own.version.generation >= generation }
 }
 
 spec fn Link.all_copies_were_issued(self) -> Bool {
@@ -175,12 +175,22 @@ fn unanswered(sender: Module, to: Text) -> List<Body> {
   sender.node.unanswered().filter(message => message.to == to).map(message => message.body)
 }
 
-pub fn Link.change_owner(edit self, values: Map<Text, Text>, choice: FlashChoice) {
-  @owner.change(values, choice)
+pub fn Link.change_owner(
+  edit self,
+  values: Map<Text, Text>,
+  version: Version?,
+  choice: FlashChoice,
+) {
+  @owner.change(values, version, choice)
 }
 
-pub fn Link.change_holder(edit self, values: Map<Text, Text>, choice: FlashChoice) {
-  @holder.change(values, choice)
+pub fn Link.change_holder(
+  edit self,
+  values: Map<Text, Text>,
+  version: Version?,
+  choice: FlashChoice,
+) {
+  @holder.change(values, version, choice)
 }
 
 pub fn Link.rebuild_owner(edit self, choice: FlashChoice) -> Rebuild? {
@@ -223,8 +233,10 @@ pub fn Link.replace_holder(edit self, generation: Int) {
   @promised = []
 }
 
+// `Board.replace` claims both of these.
 fn replacement(earlier: Module, generation: Int) -> Module {
   require generation > earlier.node.part.generation
+  require if earlier.node.own_record() is some(own) { generation > own.version.generation }
 
   Module.new(Part { ..copy earlier.node.part, generation }, [])
 }

@@ -19,7 +19,7 @@ fn Link.exchange(edit self) {
 
 test "a change reaches the holder, and comes back to a replacement under a higher version" {
   var link = factory_link()
-  link.change_owner(Map.of_pairs([("trim", "2")]), :appends)
+  link.change_owner(Map.of_pairs([("trim", "2")]), none, :appends)
   link.exchange()
   link.power_cycle_holder()
   link.replace_owner(5)
@@ -32,9 +32,22 @@ test "a change reaches the holder, and comes back to a replacement under a highe
   expect link.holder.node.store.held["engine"] == record(5, 1, "trim=2")
 }
 
+test "a change can give a later generation, and a replacement's record is still the newer" {
+  var link = factory_link()
+  link.change_owner(Map.of_pairs([("trim", "2")]), version(3, 7), :appends)
+  link.exchange()
+  expect link.acknowledged == [version(3, 7)]
+
+  link.replace_owner(4)
+  link.exchange()
+  _ = link.rebuild_owner(:appends)
+  link.exchange()
+  expect link.holder.node.store.held["engine"] == record(4, 1, "trim=2")
+}
+
 test "what the holder acknowledged is promised to a new owner, and inherited by a new holder" {
   var link = factory_link()
-  link.change_owner(Map.of_pairs([("trim", "2")]), :appends)
+  link.change_owner(Map.of_pairs([("trim", "2")]), none, :appends)
   link.exchange()
   expect link.acknowledged == [version(1, 2)]
 

@@ -75,11 +75,11 @@ pub fn Module.receive(edit self, message: Message, choice: FlashChoice) -> Body?
   reply
 }
 
-pub fn Module.change(edit self, values: Map<Text, Text>, choice: FlashChoice) {
+pub fn Module.change(edit self, values: Map<Text, Text>, version: Version?, choice: FlashChoice) {
   claim @node.store.is_not_behind(old @node.store)
 
   var flash = ModelFlash { entries: @saved, choice }
-  _ = with Flash = edit flash { @node.change(values) } catch _ { none }
+  _ = with Flash = edit flash { @node.change(values, version) } catch _ { none }
   @saved = flash.entries
 }
 

@@ -7,7 +7,7 @@ import ./voting { Backup, Rebuild }
 // What a module is told when it's fitted, and so knows even while it's blank.
 pub data Part {
   name: Text,
-  generation: Int,  // higher than that of every earlier part with this name
+  generation: Int,  // above every earlier part with this name, and every version that they issued
   field_names: List<Text>,
   neighbours: Set<Text>,
 }

@@ -1,9 +1,10 @@
 // A module's configuration, as the versioned record that its neighbours keep copies of.
 import bytes { Bytes }
 
-// `generation` counts the parts that have been fitted in one place in the vehicle, and `revision`
-// counts the records that one of those parts has issued. A replacement can't know its predecessor's
-// last revision, so the generation is what keeps it from reusing a version.
+// `generation` rises with each part that's fitted in one place in the vehicle, and `revision` with
+// each record that one of those parts issues. A change that gives its version may skip ahead in
+// either. A replacement can't know its predecessor's last revision, so the generation is what keeps
+// it from reusing a version.
 pub data Version { generation: Int, revision: Int }
 
 pub Version is Ordered
