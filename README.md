@@ -18,7 +18,7 @@ The report goes to standard output, and a log of the rebuilds to standard error.
                decided: tow_hitch=on (3 of 3)
                undecided: roof (engine has fixed, brakes has soft, dash has panoramic)
 
-Version 2.1 is the first record of the second part that has been fitted in that place. The 2 is the part's generation, which it's told when it's fitted. The simulation counts them, but a real vehicle needs a source for generations that only ever rise, such as the time of fitting.
+Version 2.1 here is the first record of the second part that has been fitted in that place. The 2 is the part's generation, which it's told when it's fitted. The simulation counts them, and counts on from any later generation that a change has given: after `set body as 3.7 ...`, a replacement rebuilds as 4.1. A real vehicle needs a source for generations that are above all that have been used in that place, such as the time of fitting.
 
 A rebuild can bring back a value that's out of date or damaged. The modules can't know that, but the simulation does. A field's *right value* is the one in its `module` line, until a change to that field is stored, which the report shows as `changed to version`. A rebuild's report ends with a line such as `wrong: x=old (should be new)` for each decided field that doesn't have its right value, and the log gets a warning for each. Under "At the end", a module that still holds such values gets `(wrong: x, y)`.
 
@@ -78,7 +78,9 @@ Of each module:
 - No message, change or rebuild lowers a version that a running module holds.
 - All that a module stores from a message is that message's record, whole, under its sender's name. It's written to flash before it's held, and only a version that's held is acknowledged. If a module has a copy of a neighbour and its flash works, it acknowledges every update from that neighbour.
 - A neighbour's request is answered with just the copy that's held of that neighbour, and the module's own record.
-- A change has the next version and the given values, and keeps the other fields. It's written to flash first, and if that fails, the running module is as it was.
+- A change has just the version that it gives, or else the next one. It has the given values, and keeps the other fields. It's written to flash first, and if that fails, the running module is as it was. That the version in a scenario's line is read rightly and handed to the module is only tested.
+- A running module refuses a change just if it's blank, or is already at the given version or a higher one. The simulation's own check, which skips such a change with a note, is only tested.
+- A replacement's generation is above its predecessor's, and above that of the last record that's fetched from its predecessor.
 - A blank module can rebuild once every neighbour has answered, and not before. It draws on nothing older than any copy that it has accepted in an answer since it was powered on, whatever order the answers came in.
 - In a rebuild, just the copies of the newest version vote, and each neighbour has one vote. A field gets a value exactly when a strict majority of those hold it, and is otherwise listed as undecided. The module saves just those values, as its generation's first version.
 - Of the records that are read from its flash at power-on, however many there are, a module starts with the newest for each owner, whole. Of two with one version, it has the later.
@@ -91,7 +93,7 @@ Of a provisional configuration:
 - No message or change alters it, except that a rebuild or a power cut ends it. A module is powered on without one.
 - The comparison that finds revised fields lists each field that differs, with what it was, and no other field.
 
-Of any two neighbours in a vehicle of any size, after any changes, damaged copies, failed writes, power cycles and replacements, and however messages are lost, duplicated or delayed:
+Of any two neighbours in a vehicle of any size, after any changes, whatever versions they give, and any damaged copies, failed writes, power cycles and replacements, and however messages are lost, duplicated or delayed:
 
 - A module never goes back to a version older than one it has acknowledged, even after a power cycle. Nor is a replacement's copy ever older than what its predecessors acknowledged.
 - A rebuild draws on nothing older than what a surviving neighbour had acknowledged when the module was replaced. If it had acknowledged anything, the rebuild does draw on a copy. An update that was still on its way then may be lost, even if it's acknowledged afterward (see NOTES.md).
@@ -105,7 +107,7 @@ Of the simulation's verdict, given its right values:
 
 ### Where the proofs stop
 
-- The proofs about two neighbours run the real rules in a model, src/link_model.stet, which lists all that can happen to them. A new kind of event, or a new way for a module to change, has to be added there. The model takes it that each replacement is given a higher generation, and that the network neither makes up nor alters a message.
+- The proofs about two neighbours run the real rules in a model, src/link_model.stet, which lists all that can happen to them. A new kind of event, or a new way for a module to change, has to be added there. The model takes it that each replacement is given a higher generation than its predecessor and that part's record, and that the network neither makes up nor alters a message.
 - They also use a model of the flash, in src/module_model.stet: a write that returns is kept, one that fails is kept whole or not at all, and a compaction happens whole or not at all.
 - The proofs about the real flash end at its calls of server/wal, and at the function that server/wal supplies to fill a checkpoint. At power-on, each entry that server/wal replays is proved to be added to a list, and the module to start from all of the list that `replay_log` leaves. That `replay_log` does nothing more to the list is only tested.
 - Nothing is proved about whether a module ever gets its answers, or about the program never panicking. Indexes and overflow are checked at run time where the compiler can't rule them out.
@@ -117,6 +119,7 @@ Of the simulation's verdict, given its right values:
 - That all copies are of the current version once the network is quiet and every module is on.
 - Reading scenarios, apart from a proof that each link goes both ways between two different modules.
 - That the simulation keeps track of the right values, and fetches a module's current record to compare with them, whether it's on or off.
+- The versions in the report, and which changes are skipped for theirs. They're compared with a plain model, on random runs whose changes give versions of any generation.
 - That a run goes the same way whatever the simulation takes the right values to be.
 - When provisional votes are taken, in what order, and what's reported of them. Random runs are compared with a plain model that looks at every module in every millisecond.
 - That a whole run has the same rebuilds, versions, times, messages, flash contents and exit code with or without `--patience`.
