@@ -72,44 +72,49 @@ A scenario is a file, or `-` for standard input. Words are separated by spaces, 
 
 ## What's proved
 
+It isn't proved, or true, that a rebuild always brings back the right values. A damaged copy keeps its version and can win a vote, and a change that no neighbour offers is lost.
+
 Of each module:
 
 - Merging two records gives one of them, whole, and never the lower version.
 - No message, change or rebuild lowers a version that a running module holds.
-- All that a module stores from a message is that message's record, whole, under its sender's name. It's written to flash before it's held, and only a version that's held is acknowledged. If a module has a copy of a neighbour and its flash works, it acknowledges every update from that neighbour.
-- A neighbour's request is answered with just the copy that's held of that neighbour, and the module's own record.
-- A change has just the version that it gives, or else the next one. It has the given values, and keeps the other fields. It's written to flash first, and if that fails, the running module is as it was. That the version in a scenario's line is read rightly and handed to the module is only tested.
-- A running module refuses a change just if it's blank, or is already at the given version or a higher one. The simulation's own check, which skips such a change with a note, is only tested.
-- A replacement's generation is above its predecessor's, and above that of the last record that's fetched from its predecessor.
-- A blank module can rebuild once every neighbour has answered, and not before. It draws on nothing older than any copy that it has accepted in an answer since it was powered on, whatever order the answers came in.
+- All that a module stores from a message is that message's record, whole, under its sender's name.
+- A module writes a copy to flash before it acknowledges it. Once it has a copy of a neighbour, it acknowledges every update from that neighbour, unless its flash fails.
+- A module answers a neighbour's request with just its copy of that neighbour, and its own record.
+- A change has just the version that it gives, or else the next one. It has the given values, and keeps the other fields. It's written to flash first, and if that fails, the running module is as it was.
+- A running module refuses a change exactly when it's blank, or is already at the given version or a higher one. The simulation skips such a change first, by a check of its own, which is only tested.
+- A replacement's generation is above its predecessor's, and above the generation in its predecessor's last version.
+- A blank module can rebuild once every neighbour has answered, and not before. It draws on nothing older than any copy that it has been offered since it was powered on, whatever order the answers came in. Late answers to its predecessor don't count.
 - In a rebuild, just the copies of the newest version vote, and each neighbour has one vote. A field gets a value exactly when a strict majority of those hold it, and is otherwise listed as undecided. The module saves just those values, as its generation's first version.
 - Of the records that are read from its flash at power-on, however many there are, a module starts with the newest for each owner, whole. Of two with one version, it has the later.
-- What's put in a checkpoint of the flash's log is every record that the module holds, and nothing else. A record's bytes read back as that record.
+- A checkpoint, which replaces the flash's log to save space, is given every record that the module holds, and nothing else. A record's bytes read back as that record.
 
 Of a provisional configuration:
 
-- A vote gives a module one just if it's blank, its patience is over, a neighbour is still silent and at least half of them have offered a copy. It's what a rebuild would decide on those copies, so a strict majority of the newest ones hold each value. That the simulation calls for a vote at the right moments is only tested.
-- Taking or revising one touches no file, sends no message and sets no timer. It changes nothing else in the module, whose writes, answers and votes come just from its records and the messages that it receives, as above.
+- A vote gives a module one exactly when it's blank, its patience is over, a neighbour is still silent and at least half of them have offered a copy. It's what a rebuild would decide on those copies, so a strict majority of the newest ones hold each value. That the simulation calls for a vote at the right moments is only tested.
+- Taking or revising one touches no file, sends no message and sets no timer. It changes nothing else in the module. That the simulation never passes its values on afterward is only tested.
 - No message or change alters it, except that a rebuild or a power cut ends it. A module is powered on without one.
 - The comparison that finds revised fields lists each field that differs, with what it was, and no other field.
 
-Of any two neighbours in a vehicle of any size, after any changes, whatever versions they give, and any damaged copies, failed writes, power cycles and replacements, and however messages are lost, duplicated or delayed:
+Of any two neighbours in a vehicle of any size, after any changes (with any versions), damaged copies, failed writes, power cycles and replacements, and however messages are lost, duplicated or delayed:
 
 - A module never goes back to a version older than one it has acknowledged, even after a power cycle. Nor is a replacement's copy ever older than what its predecessors acknowledged.
-- A rebuild draws on nothing older than what a surviving neighbour had acknowledged when the module was replaced. If it had acknowledged anything, the rebuild does draw on a copy. An update that was still on its way then may be lost, even if it's acknowledged afterward (see NOTES.md).
+- If a neighbour had acknowledged a version when a module was replaced, the rebuild draws on that version or a newer one, unless the neighbour has been replaced too. An update that was still on its way may be lost, even if it's acknowledged afterward (see NOTES.md). A provisional configuration has no such guarantee, and may come from older copies.
 - A rebuilt record has a higher version than each neighbour's copy, and than each copy that it drew on.
 - A module never sends a neighbour two different records of its own under one version.
 
 Of the simulation's verdict, given its right values:
 
-- A run only gets exit code 0 if the record that's fetched from each module at the end has just its right values.
+- A run only gets exit code 0 if each module's own record ends with exactly its right values.
 - The comparison that finds wrong values lists each field that has a value other than the right one, and no other field.
 
 ### Where the proofs stop
 
+- Reading a scenario's `set` line, and handing its version and values to the module, are only tested.
+- A replacement's generation and the exit code both rely on the simulation fetching a module's own record, from its flash if it's off. That it fetches the current one is only tested.
 - The proofs about two neighbours run the real rules in a model, src/link_model.stet, which lists all that can happen to them. A new kind of event, or a new way for a module to change, has to be added there. The model takes it that each replacement is given a higher generation than its predecessor and that part's record, and that the network neither makes up nor alters a message.
 - They also use a model of the flash, in src/module_model.stet: a write that returns is kept, one that fails is kept whole or not at all, and a compaction happens whole or not at all.
-- The proofs about the real flash end at its calls of server/wal, and at the function that server/wal supplies to fill a checkpoint. At power-on, each entry that server/wal replays is proved to be added to a list, and the module to start from all of the list that `replay_log` leaves. That `replay_log` does nothing more to the list is only tested.
+- The proofs about the real flash end where records are handed to the log library, server/wal. At power-on, it's proved that each record which the library reads back is collected, and that the module starts from all that's in the collection. That nothing alters the collection in between (in `replay_log`) is only tested.
 - Nothing is proved about whether a module ever gets its answers, or about the program never panicking. Indexes and overflow are checked at run time where the compiler can't rule them out.
 
 ## What's only tested
@@ -118,7 +123,7 @@ Of the simulation's verdict, given its right values:
 - That the simulation starts where the model does, does nothing that the model can't, and has a blank module rebuild as soon as it can. The rules about acknowledgments and rebuilds are checked at every step of random runs, on vehicles of two to eight modules in several shapes, and on four kinds of network.
 - That all copies are of the current version once the network is quiet and every module is on.
 - Reading scenarios, apart from a proof that each link goes both ways between two different modules.
-- That the simulation keeps track of the right values, and fetches a module's current record to compare with them, whether it's on or off.
+- That the simulation keeps track of the right values.
 - The versions in the report, and which changes are skipped for theirs. They're compared with a plain model, on random runs whose changes give versions of any generation.
 - That a run goes the same way whatever the simulation takes the right values to be.
 - When provisional votes are taken, in what order, and what's reported of them. Random runs are compared with a plain model that looks at every module in every millisecond.
