@@ -25,3 +25,29 @@ These follow README.md or NOTES.md, or are left open by them, but could hurt a u
 6. **An undecided field erases its last good copy.** With `at 100 damage b a x=bad; at 200 replace a; at 1000 replace a`, the first rebuild says `b has bad, c has 0`, and the second finds no value in either. Should the neighbours keep the values that they disagreed on?
 7. **Exit code 0 says nothing of the backups.** `at 100 damage b a x=bad; at 100 damage c a x=bad` leaves `a` with no good copy, and the final table doesn't show it. Should it?
 8. **A log that can't be written doesn't change the exit code.** `tmp/main examples/workshop.txt 2>/dev/full` exits with 0. README.md gives 3 when "the output fails", which holds for the report. The report has all that the log does. Should 3 cover the log too?
+
+## 2027-01-07, at 48d7dd3: no bug found
+
+This review looked where the one above didn't.
+
+### What was tried, on the built program
+- Options that are malformed, repeated or at their limits. Closed standard streams, and file names and `TMPDIR` with quotes, newlines and bytes that aren't UTF-8.
+- Signals: during a run, twice, while `--random` is generating, under `nohup`, and stop and continue. Only SIGQUIT left the temporary folder behind.
+- 2,000 random scenarios that mix written events with `--random`, at up to 90% loss and 100% duplicates, with values large enough to force checkpoints. Each ended by replacing every module in turn, to see that all its neighbours had its current version. Every run ended, its versions only rose, and its log matched its report. The 200 that were run twice gave the same output.
+- A module's flash log cut short, altered, emptied and removed during a run. See case 9.
+- Text that resembles the format: quotes, commas, no-break spaces, a lone carriage return, repeated links, and links declared after events.
+- Size: 100 neighbours voting provisionally on 2,000 fields, 301 modules replaced at once, 100,000 skipped changes, and 4,000 rebuilds with a limit of 40 open files. The slowest of the timed runs took 9 s. The largest took 580 MB, for 5,000 changes in one millisecond to a module with 50 fields and 20 neighbours.
+
+### For the owner to decide
+These use the same four first lines as above, and are numbered on from there.
+
+9. **If a flash log loses a write, the module goes back a version, and the run may never end.** This isn't counted as a bug, since it takes something outside the program to alter its private folder, and README.md assumes that "a write that returns is kept". Use `at 100 set a x=1; at 200 set a x=2; at 1000 off a; at 100000 on a`, and to make the run last a few seconds, `at N set c y=N` for each N from 2000 to 31999. A second after it starts, in its temporary folder:
+   - `truncate -s 200 0/records.0` makes the log library warn once. The run was still going after 40 s, with no report.
+   - With `at 100100 set a x=3; at 100200 set a x=4` as well, it ends with exit code 0, but `a changed to version 1.3` is reported twice, for different values.
+   - `rm -r 0` makes `a` rebuild from the copies of 1.3, and again the run doesn't end.
+
+   A bit flipped in the middle of the log does stop the run, with exit code 3. Should a module that comes back with less than it stored do the same?
+10. **Damage early in a run is often undone without a word.** Every module sends its record at time 0, which repairs the copies. `at 0 damage b a x=bad; at 0 damage c a x=bad; at 1000 replace a` reports both damaged copies, then `decided: x=0 (2 of 2)`, and exits with 0. With the damage at 100, it gives `x=bad` and 1. At 10, seeds 1 to 100 gave `x=0` 31 times, `x=bad` 22 times and no value 47 times. Should the report say when a copy is repaired?
+11. **Whether a recorded change happens can depend on the seed, and the exit code is 0 either way.** With `at 100 replace a; at 140 set a x=1`, 19 of the seeds 1 to 100 skip the change, since `a` is still blank. `--random` can also use up a recorded version: with `--random 20`, 37 of those seeds skip `at 1000 set a as 1.7 x=C120` because `a` is already there or past it. As in case 1, should a skipped change fail the run?
+12. **A blank module that loses power can lose the only newest copy.** `at 100 off c; at 200 set a x=1; at 500 replace a; at 600 replace b; at 900 on c` brings back `x=1`, from `b`'s answer. Add `at 700 off a; at 800 on a`, and the rebuild has `x=0`, from `c (1.1)`. It's reported as wrong, but a real vehicle wouldn't know. Should a blank module store its answers?
+13. **A comment can swallow what wasn't meant as one.** `at 100 set a x="Golf #7"` stores `"Golf`, and exits with 0. An event that follows a comment and a lone carriage return is dropped, also with 0. Should such lines be refused?
