@@ -1569,3 +1569,106 @@ test "versions and right values are as in the plain models, whatever versions th
     expect_true_verdicts(scenario.parse(input), result)
   })
 }
+
+const a_b_and_c = "module a x=0\nmodule b y=0\nmodule c y=0\nlink a b c\n"
+
+test "a replay fails if the rebuild has taken a recorded change's version" with scenarios {
+  events = """
+    at 100 replace a
+    at 1000 set a as 2.1 x=C120
+    """
+
+  with_tool(() => {
+    result = run_command("-", input: a_b_and_c + events)
+    expect result.exit_code == 1
+    expect result.stdout == """
+          100 ms  a was replaced with a blank module
+          154 ms  a rebuilt its configuration, as version 2.1
+                    drew on: b (1.1), c (1.1)
+                    decided: x=0 (2 of 2)
+         1000 ms  a wasn't changed, since it's already at version 2.1
+
+      At the end:
+      a  on  2.1  x=0
+      b  on  1.1  y=0
+      c  on  1.1  y=0
+
+      Skipped: a as 2.1, at 1000 ms
+      Messages: 34 sent, 5 lost, 2 duplicated
+
+      """
+    expect result.stderr == """
+      info: rebuilt module="a" at_ms=154 sources="b@1.1 c@1.1"
+      warn: skipped module="a" at_ms=1000 version="2.1"
+
+      """
+  })
+}
+
+test "skipped versions are listed as they happened, even one that's stored later" with scenarios {
+  events = """
+    at 900 set b as 1.03 y=1
+    at 100 set b as 1.7 y=1
+    at 200 off a
+    at 300 set a as 1.2 x=1
+    at 400 on a
+    at 500 set a as 1.2 x=1
+    """
+
+  with_tool(() => {
+    result = run_command("- {perfect_network}", input: a_b_and_c + events)
+    expect result.exit_code == 1
+    expect result.stdout == """
+          100 ms  b changed to version 1.7
+          200 ms  a was powered off
+          300 ms  a wasn't changed, since it's off
+          400 ms  a was powered on
+          500 ms  a changed to version 1.2
+          900 ms  b wasn't changed, since it's already at version 1.7
+
+      At the end:
+      a  on  1.2  x=1
+      b  on  1.7  y=1
+      c  on  1.1  y=0
+
+      Skipped: a as 1.2, at 300 ms
+      Skipped: b as 1.3, at 900 ms
+      Messages: 18 sent, 0 lost, 0 duplicated
+
+      """
+    expect result.stderr == """
+      warn: skipped module="a" at_ms=300 version="1.2"
+      warn: skipped module="b" at_ms=900 version="1.3"
+
+      """
+  })
+}
+
+test "a skipped plain change, and one that's cut before the write, don't fail the run"
+    with scenarios {
+  events = """
+    at 100 off a before-write
+    at 200 set a as 1.5 x=1
+    at 300 set a x=2
+    at 400 on a
+    """
+
+  with_tool(() => {
+    result = run_command("- {perfect_network}", input: a_b_and_c + events)
+    expect result.exit_code == 0
+    expect result.stdout == """
+          200 ms  a lost power just before storing an update
+          300 ms  a wasn't changed, since it's off
+          400 ms  a was powered on
+
+      At the end:
+      a  on  1.1  x=0
+      b  on  1.1  y=0
+      c  on  1.1  y=0
+
+      Messages: 12 sent, 0 lost, 0 duplicated
+
+      """
+    expect result.stderr == ""
+  })
+}
