@@ -11,6 +11,7 @@ import ./storage { Entry, Flash }
 import ./voting { Rebuild }
 
 pub type Board { pub readonly part: Part, folder: Path, running: Running? = none }
+  claim if @running is some(on) { identical(on.node.part, @part) }
 
 // Powering off drops this, and so all that isn't in the folder. The provisional configuration is
 // kept beside the node and not in it, since the node decides all that's stored and sent.

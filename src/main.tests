@@ -374,11 +374,12 @@ test "the report, the log and the exit code agree with a plain count" (voters: V
   })
 }
 
-// A plain model of the right values, which follows a report from its top.
+// A plain model of the right values and the skipped versions, which follows a report from its top.
 type Audit {
   right: Map<Text, Map<Text, Text>>,  // by module, and then by field
   changes_left: List<Event>,
   warnings: List<Text> = [],  // what the log should have said so far
+  skipped: List<Text> = [],   // the lines that the report should have above its last
 }
 
 // Returns each word of the form FIELD=VALUE.
@@ -403,9 +404,12 @@ fn Audit.check_note(edit self, lines: [Text]) {
   is_skipped = lines[0].contains("wasn't changed") or lines[0].contains("just before storing")
   next_change = @changes_left.find_where(event => "{event.time}" == time and event.name == name)
   if (is_stored or is_skipped) and next_change is some(at) {
-    :set(values, _) = @changes_left.remove(at).action else panic("that's a change")
+    :set(values, given) = @changes_left.remove(at).action else panic("that's a change")
     if is_stored {
       for field, value in values { @right[name][field] = value }
+    } else if given is some(wanted) and not lines[0].contains("just before storing") {
+      @skipped.push("Skipped: {name} as {wanted}, at {time} ms")
+      @warnings.push("warn: skipped module=\"{name}\" at_ms={time} version=\"{wanted}\"")
     }
   }
 
@@ -419,8 +423,8 @@ fn Audit.check_note(edit self, lines: [Text]) {
   expect expected == lines
 }
 
-// Works out the right values from the scenario and the changes that the report shows, and checks
-// all that the report, the log and the exit code say about them.
+// Works out the right values and the skipped versions from the scenario and the changes that the
+// report shows, and checks all that the report, the log and the exit code say about them.
 fn expect_true_verdicts(plan: Scenario, result: CommandResult) {
   (history, some(rest)) = result.stdout.cut_text("At the end:\n") else panic("there's a report")
   var notes = List<List<Text>>()
@@ -435,10 +439,14 @@ fn expect_true_verdicts(plan: Scenario, result: CommandResult) {
   }
 
   for lines in notes { audit.check_note(lines) }
-  logged = result.stderr.lines().filter(line => line.starts_with("warn: wrong"))
+  logged = result.stderr.lines()
+    .filter(line => line.starts_with("warn: wrong") or line.starts_with("warn: skipped"))
   expect logged.join("\n") == audit.warnings.join("\n")
 
-  var is_all_right = true
+  ending = rest.lines()
+  expect ending[plan.modules.size + 1..ending.size - 1].join("\n") == audit.skipped.join("\n")
+
+  var is_all_right = audit.skipped.is_empty()
   for at, name in plan.modules.keys() {
     row = rest.lines()[at].cut_text(" (waiting for ").0
     wrong = audit.wrong_fields(name, values_in(row))

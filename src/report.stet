@@ -23,6 +23,11 @@ pub fn describe(car: Vehicle) -> Report {
     }
   }
 
+  // Nor is all right if a change that gives a version was skipped, for any reason.
+  claim if succeeds and result.is_all_right {
+    every note in car.history { note.outcome is not :refused(:set(_, some(_)), _) }
+  }
+
   claim if succeeds {
     result.is_all_right
       or any Board.held(_, owner) returned record { record?.fields != car.right_values.get(owner) }

@@ -135,6 +135,18 @@ fn refusal(target: Board, action: Action) -> Refusal? {
 }
 
 fn Vehicle.carry_out(edit self, name: Text, action: Action) {
+  // A change that gives a version never vanishes: it's noted as stored, skipped or cut short.
+  claim if succeeds and action is :set(_, some(given)) {
+    any note in @history[(old @history).size..] {
+      note.name == name and match note.outcome {
+        :changed(issued) => issued == given
+        :refused(skipped, _) => skipped == action
+        :lost_power(_) => true
+        else => false
+      }
+    }
+  }
+
   if refusal(@boards[name], action) is some(reason) { return @note(name, :refused(action, reason)) }
 
   edit target = @boards[name]
