@@ -1,8 +1,7 @@
 # Notes
 
 ## Open questions about the spec
-- What should `set NAME as VERSION` do if the module is already at that version or a higher one? The ticket says that the module gets the version, but going back breaks rules 1 and 5, and reusing a version breaks rule 7. For now the change is skipped, even if it only repeats the values that the module has.
-- May a change give a higher generation than the part's own, such as 3.7 for the first part? For now it may, as the ticket says. To keep rule 7, the next replacement is then generation 4, and not 2. So a generation no longer always counts the parts.
+None.
 
 ## Rules that must always hold
 1. A module never goes back to a version older than one it has acknowledged, even after a power cycle, and however long its log is.
@@ -12,7 +11,7 @@
 5. Merging two records keeps the one with the higher version, whole. Fields of different versions are never mixed.
 6. A rebuild never draws on an older version than one that a neighbour still in the vehicle had acknowledged when the module was replaced.
 7. A module never sends two different records of its own under one version, and a rebuilt record has a higher version than every copy of its predecessors' records.
-8. Exit code 0 means that every module ends with the right value in every field.
+8. Exit code 0 means that every module ends with the right value in every field, and that no change which gives a version was skipped.
 9. No right value is ever called wrong, and no module's decision depends on the simulation's knowledge of right values.
 10. A provisional configuration never leaves its module: it's never stored, sent or counted in a vote.
 11. With or without `--patience`, a run has the same rebuilds, versions, times, messages and exit code.
@@ -31,7 +30,8 @@
 - A change that no neighbour offers to the replacement is lost with the module that made it.
 - A replaced part's last update may reach a neighbour after that neighbour has answered the blank module. It's stored and acknowledged, and then lost when the rebuild's higher version overwrites it. No version goes back, but the values do, and are reported as wrong.
 - Each part is told its generation when it's fitted. That's one more than its predecessor's, or than that of the last version that its predecessor stored, if that's higher.
-- A change that gives a version is skipped unless that's higher than the module's own. If the module is also off, blank or provisional, that's the reason that's noted. A skipped change leaves a planned cut for the next write.
+- A change may give a later generation than its part's own, so a generation doesn't always count the parts.
+- A change that gives a version is skipped unless that's higher than the module's own, even if it only repeats the module's values. If the module is also off, blank or provisional, that's the reason that's noted. A skipped change leaves a planned cut for the next write.
 - A version's numbers may have leading zeros, so `1.07` is 1.7. Only a version that's written in a line is limited to 4294967295: a plain `set` or a replacement counts on past it.
 - Of two records with one version, the one that arrives later is kept. So an owner that sends its record again repairs a damaged copy.
 - A rebuilt configuration is issued as a new version, which replaces the neighbours' copies. If a field was undecided, the values that they disagreed on are then only in the report.

@@ -9,7 +9,7 @@ Vehicle modules keep versioned copies of their neighbours' configuration. When o
     tmp/main examples/damage.txt
     tmp/main examples/workshop.txt --random 50 --loss 30 --seed 7
 
-The report goes to standard output, and a log of the rebuilds to standard error. This is part of the report for examples/damage.txt:
+The report goes to standard output, and a log of the rebuilds and skipped versions to standard error. This is part of the report for examples/damage.txt:
 
     1100 ms  body was replaced with a blank module
     1139 ms  body rebuilt its configuration, as version 2.1
@@ -22,6 +22,8 @@ Version 2.1 here is the first record of the second part that has been fitted in 
 
 A rebuild can bring back a value that's out of date or damaged. The modules can't know that, but the simulation does. A field's *right value* is the one in its `module` line, until a change to that field is stored, which the report shows as `changed to version`. A rebuild's report ends with a line such as `wrong: x=old (should be new)` for each decided field that doesn't have its right value, and the log gets a warning for each. Under "At the end", a module that still holds such values gets `(wrong: x, y)`.
 
+If a `set` that gives a version is skipped, for any reason, the run fails, even if that version is stored later. Each one gets a line such as `Skipped: a as 2.1, at 1000 ms` just above `Messages:`, in the order that they happened, and a warning `skipped` in the log. A plain `set` that's skipped doesn't count, and nor does a change that's cut `before-write`.
+
 | Option | What it sets | Default |
 |-|-|-|
 | `--loss PERCENT` | how many messages are lost, up to 99 | 10 |
@@ -31,7 +33,12 @@ A rebuild can bring back a value that's out of date or damaged. The modules can'
 | `--seed N` | the random choices, so that a run can be repeated | 1 |
 | `--patience MS` | how long a blank module waits before it takes a provisional configuration, from 0 to 4294967295 | it takes none |
 
-It exits with 0 if every module ends with the right value in every field, 1 if one is still blank or provisional, or has an undecided field or a wrong value, 2 for a bad scenario or option, and 3 if the disk or the output fails.
+| Exit code | Meaning |
+|-|-|
+| 0 | Every module ends with the right value in every field, and no change that gives a version was skipped. |
+| 1 | Such a change was skipped, or a module is still blank or provisional, or has an undecided field or a wrong value. |
+| 2 | The scenario or an option is bad. |
+| 3 | The disk failed, or the report couldn't be written. That doesn't cover the log: one that can't be written leaves the exit code as it is. |
 
 Each module's flash memory is a real log in a temporary folder, which is removed afterward. A module keeps a few files open, so a vehicle of several hundred may need a higher `ulimit -n`.
 
@@ -62,7 +69,7 @@ A scenario is a file, or `-` for standard input. Words are separated by spaces, 
 | `module NAME FIELD=VALUE...` | A module, with its factory configuration. |
 | `link NAME NEIGHBOUR...` | NAME and each NEIGHBOUR keep copies of each other. Every module needs a link. |
 | `at TIME set NAME FIELD=VALUE...` | The module's configuration changes, and gets the next version. |
-| `at TIME set NAME as VERSION FIELD=VALUE...` | The same, but it gets VERSION: two numbers from 1 to 4294967295, as in `1.7`. It's skipped if the module is already at that version or a higher one. |
+| `at TIME set NAME as VERSION FIELD=VALUE...` | The same, but it gets VERSION: two numbers from 1 to 4294967295, as in `1.7`. It's skipped if the module is already at that version or a higher one, which fails the run. |
 | `at TIME off NAME` | It's powered off. |
 | `at TIME off NAME before-write` | It loses power during its next update, just before storing it. |
 | `at TIME off NAME after-write` | The same, once it has stored the update and before it can tell anyone. |
@@ -105,7 +112,8 @@ Of any two neighbours in a vehicle of any size, after any changes (with any vers
 
 Of the simulation's verdict, given its right values:
 
-- A run only gets exit code 0 if each module's own record ends with exactly its right values.
+- A run only gets exit code 0 if each module's own record ends with exactly its right values, and its history has no skipped change that gives a version.
+- Each such change that comes due goes into the history: as stored under that version, as skipped, or as a loss of power. That every event comes due, and that the history keeps all its notes, are only tested.
 - The comparison that finds wrong values lists each field that has a value other than the right one, and no other field.
 
 ### Where the proofs stop
@@ -128,4 +136,4 @@ Of the simulation's verdict, given its right values:
 - That a run goes the same way whatever the simulation takes the right values to be.
 - When provisional votes are taken, in what order, and what's reported of them. Random runs are compared with a plain model that looks at every module in every millisecond.
 - That a whole run has the same rebuilds, versions, times, messages, flash contents and exit code with or without `--patience`.
-- The text of the report and the log, and exit codes other than 0. They're compared with a plain count of the votes on generated copies, and with a plain model of the right values on random runs.
+- The text of the report and the log, and exit codes other than 0. They're compared with a plain count of the votes on generated copies, and with a plain model of the right values and the skipped versions on random runs.

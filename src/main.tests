@@ -1416,7 +1416,7 @@ test "a change with a version is skipped if the module is off, blank or provisio
 
   with_tool(() => {
     result = run_command("- {perfect_network} --patience 100", input: input)
-    expect result.exit_code == 0
+    expect result.exit_code == 1
     expect result.stdout == """
           100 ms  c was powered off
           110 ms  c wasn't changed, since it's off
@@ -1439,6 +1439,9 @@ test "a change with a version is skipped if the module is off, blank or provisio
       b  on  1.1  k=1
       c  on  1.1  k=1
 
+      Skipped: c as 1.5, at 110 ms
+      Skipped: a as 2.5, at 250 ms
+      Skipped: a as 2.6, at 400 ms
       Messages: 23 sent, 0 lost, 0 duplicated
 
       """
@@ -1496,7 +1499,7 @@ test "a change to a version that's been reached is skipped, and leaves a cut for
       at 40 set engine trim=3
       at 50 set engine as 1.1 variant=US
       """)
-    expect result.exit_code == 0
+    expect result.exit_code == 1
     expect result.stdout.lines().first_items(8).map(line => line.trim()) == [
       "10 ms  engine changed to version 2.7",
       "30 ms  engine wasn't changed, since it's already at version 2.7",

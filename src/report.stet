@@ -8,11 +8,12 @@ import ./scenario { Action }
 import ./vehicle { Note, Refusal, Vehicle }
 import ./voting { Backup, Rebuild }
 
-// `is_all_right` says whether every module ended with the right value in each of its fields.
+// `is_all_right` says whether every module ended with the right value in each of its fields, and no
+// change that gives a version was skipped.
 pub data Report { text: Text, is_all_right: Bool }
 
 pub fn describe(car: Vehicle) -> Report {
-  // All is right just if each module's own record, on or off, has its right values and no others.
+  // All is only right if each module's own record, on or off, has its right values and no others.
   claim if succeeds {
     not result.is_all_right or every name, _ in car.boards {
       any Board.held(fitted, owner) returned record {
@@ -28,8 +29,10 @@ pub fn describe(car: Vehicle) -> Report {
     every note in car.history { note.outcome is not :refused(:set(_, some(_)), _) }
   }
 
+  // Nothing else fails a run.
   claim if succeeds {
     result.is_all_right
+      or (any note in car.history { note.outcome is :refused(:set(_, some(_)), _) })
       or any Board.held(_, owner) returned record { record?.fields != car.right_values.get(owner) }
   }
 
@@ -49,6 +52,13 @@ pub fn describe(car: Vehicle) -> Report {
 
   if not text.is_empty() { text.add("\n") }
   text.add("At the end:\n{unicode.format_table(rows, [])}\n")
+
+  for note in car.history {
+    if note.outcome is :refused(:set(_, some(version)), _) {
+      text.add("Skipped: {note.name} as {version}, at {note.time} ms\n")
+      is_all_right = false
+    }
+  }
 
   traffic = car.network.traffic
   text.add("Messages: {traffic.sent} sent, {traffic.lost} lost, {traffic.duplicated} duplicated\n")

@@ -147,7 +147,10 @@ fn Vehicle.carry_out(edit self, name: Text, action: Action) {
     }
   }
 
-  if refusal(@boards[name], action) is some(reason) { return @note(name, :refused(action, reason)) }
+  if refusal(@boards[name], action) is some(reason) {
+    if action is :set(_, some(version)) { log_skipped(@now, name, version) }
+    return @note(name, :refused(action, reason))
+  }
 
   edit target = @boards[name]
   match action {
@@ -268,6 +271,14 @@ fn log_vote(
   for found in wrong {
     log_in_full(:warn, "wrong", [module, at, LogField.text("field", found.field)])
   }
+}
+
+fn log_skipped(time: Int, name: Str, version: Version) {
+  log_in_full(:warn, "skipped", [
+    LogField.text("module", name),
+    LogField.number("at_ms", time),
+    LogField.text("version", "{version}"),
+  ])
 }
 
 // `logging.log` would cut each value short at 1,000 bytes, and a gateway's sources take more.
