@@ -17,6 +17,7 @@ None.
 11. With or without `--patience`, a run has the same rebuilds, versions, times, messages and exit code.
 12. A provisional value is never a guess: a strict majority of the newest copies offered so far hold it.
 13. A change that's stored has just the version that its line gives, if it gives one.
+14. No module ever runs on less than it had stored.
 
 ## Other rules
 - A vehicle starts as it leaves the factory: every module is on, at version 1.1, with every backup in place.
@@ -43,4 +44,5 @@ None.
 - A blank module knows its fields' names and its neighbours. If no neighbour has a copy, it rebuilds with every field undecided.
 - A replacement gets its copies of its neighbours from their answers to its own requests. It doesn't store or acknowledge a neighbour's update before that, since the update could be an old one.
 - An event that can't happen, such as a change to a module that's off, blank or provisional, is noted in the report and skipped. Events with the same time happen in the order that they're written in.
+- A flash memory has lost what it stored if a record is missing, older, or different under the same version, or if its log is too damaged to open. If the part had stored nothing, such a log is a plain disk failure.
 - A run ends when its events are over, no module has anything left to send to one that's on, and no provisional configuration is still due.

@@ -38,9 +38,11 @@ If a `set` that gives a version is skipped, for any reason, the run fails, even 
 | 0 | Every module ends with the right value in every field, and no change that gives a version was skipped. |
 | 1 | Such a change was skipped, or a module is still blank or provisional, or has an undecided field or a wrong value. |
 | 2 | The scenario or an option is bad. |
-| 3 | The disk failed, or the report couldn't be written. That doesn't cover the log: one that can't be written leaves the exit code as it is. |
+| 3 | The disk failed, a module's flash memory lost what it stored, or the report couldn't be written. That doesn't cover the log: one that can't be written leaves the exit code as it is. |
 
 Each module's flash memory is a real log in a temporary folder, which is removed afterward. A module keeps a few files open, so a vehicle of several hundred may need a higher `ulimit -n`.
+
+A module's flash is read back when it's powered on, and when it's replaced or the run ends while it's off. If it then has less than that part stored, of its own record or of a copy, the run stops with no report and exit code 3: `peer-backup: the flash memory of a has lost what it stored`. A planned power cut or a replacement is no such loss.
 
 ## Provisional configurations
 
@@ -94,6 +96,7 @@ Of each module:
 - A blank module can rebuild once every neighbour has answered, and not before. It draws on nothing older than any copy that it has been offered since it was powered on, whatever order the answers came in. Late answers to its predecessor don't count.
 - In a rebuild, just the copies of the newest version vote, and each neighbour has one vote. A field gets a value exactly when a strict majority of those hold it, and is otherwise listed as undecided. The module saves just those values, as its generation's first version.
 - Of the records that are read from its flash at power-on, however many there are, a module starts with the newest for each owner, whole. Of two with one version, it has the later.
+- Whatever happens to its flash, a part never runs on less than it had stored: it's powered on with each record that it had, or a newer version. That's checked on every read of the flash, and it's proved that no power-on gets past the check.
 - A checkpoint, which replaces the flash's log to save space, is given every record that the module holds, and nothing else. A record's bytes read back as that record.
 
 Of a provisional configuration:
@@ -119,7 +122,7 @@ Of the simulation's verdict, given its right values:
 ### Where the proofs stop
 
 - Reading a scenario's `set` line, and handing its version and values to the module, are only tested.
-- A replacement's generation and the exit code both rely on the simulation fetching a module's own record, from its flash if it's off. That it fetches the current one is only tested.
+- A replacement's generation and the exit code both rely on the simulation fetching a module's own record, from its flash if it's off. What it fetches is checked to be no older than what the module had stored. That it's just that record is only tested.
 - The proofs about two neighbours run the real rules in a model, src/link_model.stet, which lists all that can happen to them. A new kind of event, or a new way for a module to change, has to be added there. The model takes it that each replacement is given a higher generation than its predecessor and that part's record, and that the network neither makes up nor alters a message.
 - They also use a model of the flash, in src/module_model.stet: a write that returns is kept, one that fails is kept whole or not at all, and a compaction happens whole or not at all.
 - The proofs about the real flash end where records are handed to the log library, server/wal. At power-on, it's proved that each record which the library reads back is collected, and that the module starts from all that's in the collection. That nothing alters the collection in between (in `replay_log`) is only tested.
@@ -128,6 +131,7 @@ Of the simulation's verdict, given its right values:
 ## What's only tested
 
 - That the real flash behaves like its model, and gives back what was written after a power cut at any change to the disk, a failing disk or a checkpoint. Logs of small entries are read back at every length, up to a checkpoint and past it.
+- That a run stops, with that message, just when a flash has lost something. Logs are cut short, altered, removed and rolled back during random runs, which are compared with unharmed ones.
 - That the simulation starts where the model does, does nothing that the model can't, and has a blank module rebuild as soon as it can. The rules about acknowledgments and rebuilds are checked at every step of random runs, on vehicles of two to eight modules in several shapes, and on four kinds of network.
 - That all copies are of the current version once the network is quiet and every module is on.
 - Reading scenarios, apart from a proof that each link goes both ways between two different modules.

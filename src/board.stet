@@ -7,11 +7,26 @@ import ./node { Body, Message, Node, Part }
 import ./records { Record, Version }
 import ./revisions { RevisedField, find_revised }
 import ./scenario { CutPoint }
-import ./storage { Entry, Flash }
+import ./storage { Entry, Flash, Store }
 import ./voting { Rebuild }
 
-pub type Board { pub readonly part: Part, folder: Path, running: Running? = none }
+pub type Board {
+  pub readonly part: Part,
+  folder: Path,
+  running: Running? = none,
+  // What the part has stored, to check what's read back. It's empty while the node holds that.
+  left_in_flash: Store,
+}
   claim if @running is some(on) { identical(on.node.part, @part) }
+
+  // Whatever happens to its flash, a part never has less than it had stored.
+  claim every method {
+    @part.generation > old @part.generation or @stored().is_not_behind((old self).stored())
+  }
+
+spec fn Board.stored(self) -> Store {
+  if @running is some(on) { on.node.store } else { @left_in_flash }
+}
 
 // Powering off drops this, and so all that isn't in the folder. The provisional configuration is
 // kept beside the node and not in it, since the node decides all that's stored and sent.
@@ -65,7 +80,30 @@ fn program_flash(folder: Path, entries: [Entry]) {
 // Makes a board that's off, with `entries` in its flash. `folder` mustn't exist yet.
 pub fn Board.new(take part: Part, take folder: Path, entries: [Entry]) -> Board {
   program_flash(folder, entries)
-  Board { part, folder }
+  Board { part, folder, left_in_flash: Store.recover(entries) }
+}
+
+pub data LostFlash { name: Text }
+
+pub LostFlash is Shown {
+  fn text(self) -> LogLine {
+    "the flash memory of {system.unquoted_line(@name)} has lost what it stored"
+  }
+}
+
+// Opens the flash of a board that's off. The log can't tell a lost write from one that was cut
+// short, or a removed folder from a new one, so what it gives back is checked here.
+fn Board.read_flash(self) -> (FlashLog, Store) {
+  (log, store) = flash_log.open(@folder) catch e {
+    if e.cause is :damaged and not @left_in_flash.held.is_empty() {
+      fail LostFlash { name: @part.name }
+    }
+
+    fail e
+  }
+
+  if not store.has_all_of(@left_in_flash) { fail LostFlash { name: @part.name } }
+  (log, store)
 }
 
 // Returns none while the board is off.
@@ -73,8 +111,13 @@ pub fn Board.node(self) -> read Node? { @running?.node }
 
 // Returns the board's record of `owner`, which is read from its flash if it's off.
 pub fn Board.held(self, owner: Text) -> Record? {
+  // It's never older than the one that was stored.
+  claim if succeeds and @stored().held.get(owner) is some(stored) {
+    result is some(found) and (found == stored or found.version > stored.version)
+  }
+
   if @node() is some(running) { return running.store.held.get(owner) }
-  (_, store) = flash_log.open(@folder)
+  (_, store) = @read_flash()
   store.held.get(owner)
 }
 
@@ -95,12 +138,25 @@ pub fn Board.power_on(edit self, now: Int) {
     @running is some(started) and started.since == now and started.provisional is none
   }
 
+  // It runs on each record that it had stored, or a newer one. So no repair is undone either.
+  claim if succeeds {
+    @running is some(started) and every owner, record in (old self).stored().held {
+      started.node.store.held.get(owner) == record
+        or started.node.store.has_newer_than(owner, record.version)
+    }
+  }
+
   if @is_on() { return }
-  (log, store) = flash_log.open(@folder)
+  (log, store) = @read_flash()
   @running = Running { node: Node.start(@part, store), flash: PoweredFlash { log }, since: now }
+  @left_in_flash = Store.recover([])
 }
 
-pub fn Board.power_off(edit self) { @running = none }
+pub fn Board.power_off(edit self) {
+  claim @running is none and identical(@stored(), (old self).stored())
+
+  if @running.take() is some(running) { @left_in_flash = running.node.store }
+}
 
 // Swaps the part for a blank one, which is off. A change may have taken the old part's record into
 // a later generation than its own, and the new part's versions have to be above that too.
@@ -119,6 +175,7 @@ pub fn Board.replace(edit self) {
   @power_off()
   io.remove_tree(@folder)
   @part.generation = max(@part.generation, last_issued.generation) + 1
+  @left_in_flash = Store.recover([])
   program_flash(@folder, [])
 }
 

@@ -53,10 +53,11 @@ fn records_in(files: Files) -> Map<Text, Record>? {
   store.held
 }
 
-// a is off at 1000 ms, if not before. What reads its flash next is up to the seed.
+// a is off at 1000 ms, if not before, and may be blank then. What reads its flash next varies too.
 fn draw_plan(edit rng: random.Rng) -> Scenario {
   next = ["on", "on", "replace", "off"][rng.below(4)]
-  plan = scenario.parse("{design}at 1000 off a\nat 1001 {next} a\nat 1100 set a x=last")
+  first = if rng.chance(0.25) { "at 1000 replace a\n" } else { "" }
+  plan = scenario.parse("{design}{first}at 1000 off a\nat 1001 {next} a\nat 1100 set a x=last")
   Scenario { ..plan, events: plan.events + random_events.generate(plan, 20, 40, edit rng) }
 }
 

@@ -32,6 +32,14 @@ pub spec fn Store.is_not_behind(self, earlier: Store) -> Bool {
   every owner, record in earlier.held { @has_at_least(owner, record.version) }
 }
 
+// Says whether nothing of `earlier` is lost. Versions alone can't tell, since a repair keeps its
+// copy's version.
+pub fn Store.has_all_of(self, earlier: Store) -> Bool {
+  earlier.held.all((owner, record) => {
+    @held.get(owner) is some(found) and (found == record or found.version > record.version)
+  })
+}
+
 fn adopt(edit held: Map<Text, Record>, entry: Entry) { held[entry.owner] = merged(held, entry) }
 
 fn merged(held: Map<Text, Record>, entry: Entry) -> Record {
