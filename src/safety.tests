@@ -10,6 +10,7 @@ import ./records { Record, Version }
 import ./samples { draw_version }
 import ./scenario { Scenario }
 import ./vehicle { Vehicle }
+import ./report
 
 with Fs, Disk, FileInfo, FileControl = FakeDisk.new(), Log = FakeLog.new(), Monitor = Ledger {}
 
@@ -289,4 +290,58 @@ test "a rebuild doesn't draw on a late offer to its predecessor" {
   plan = scenario.parse(design_of(2, _ => [0]) + incidents.join(""))
   car = Vehicle.new(plan, Conditions { duplicates: 100, max_delay: 200 }, each(0..8), "car")
   expect expect_promises_kept(car) > 0
+}
+
+// Expects the report to have a line for just those steps, other than damage, in which a copy comes
+// to differ under the same version, and to have it first. Returns how many there were.
+fn expect_repairs_reported(take car: Vehicle) -> Int {
+  var expected = List<(Int, Text)>()
+  loop {
+    earlier = Map.of(holdings(car), holding => (holding, car.record_of(holding)))
+    seen = car.history.size
+    if not car.step() { break }
+    if car.history.get(seen)?.outcome is some(:damaged(_, _)) { continue }
+    for holding, record in earlier {
+      (some(was), some(now)) = (record, car.record_of(holding)) else continue
+      if now.version == was.version and now.fields != was.fields {
+        repair = "{holding.holder} repaired its copy of {holding.owner} ({was.version})"
+        expected.push((seen, "{car.now} ms  {repair}"))
+      }
+    }
+  }
+
+  notes = report.describe(car).text
+    .lines()
+    .filter(line => line.contains(" ms  "))
+    .map(line => copy line.trim())
+  reported = List.filled_by(notes.size, at => (at, notes[at]))
+  expect reported.filter(((_, note)) => note.contains("repaired")) == expected
+  expected.size
+}
+
+// Modules are often powered on or replaced, and so send or offer a record whose copy is damaged.
+fn damaged_vehicle(seed: Int) -> Vehicle {
+  var rng = random.stream(seed, 1), text = "{design}\n", time = 0
+  for _ in 0..80 {
+    time += rng.below(15)
+    name = ["engine", "body", "dash"][rng.below(3)]
+    action = match rng.below(12) {
+      0..=2 => "damage {if name == "engine" { "brakes" } else { name }} engine trim={rng.below(3)}"
+      3 => "damage engine body doors={rng.below(3)}"
+      4 => "set engine trim={rng.below(3)}"
+      5 => "replace {name}"
+      6 => "off {name} {["before-write", "after-write"][rng.below(2)]}"
+      7..=8 => "off {name}\nat {time} on {name}"
+      else => "on {name}"
+    }
+
+    text.add("at {time} {action}\n")
+  }
+
+  Vehicle.new(scenario.parse(text), bad_network, seed, "car")
+}
+
+test "no copy changes under its version without a line in the report" {
+  set_time_limit(120s)
+  expect expect_repairs_reported(damaged_vehicle(each(0..24))) > 0
 }
