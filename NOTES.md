@@ -34,7 +34,7 @@ None.
 - A change may give a later generation than its part's own, so a generation doesn't always count the parts.
 - A change that gives a version is skipped unless that's higher than the module's own, even if it only repeats the module's values. If the module is also off, blank or provisional, that's the reason that's noted. A skipped change leaves a planned cut for the next write.
 - A version's numbers may have leading zeros, so `1.07` is 1.7. Only a version that's written in a line is limited to 4294967295: a plain `set` or a replacement counts on past it.
-- Of two records with one version, the one that arrives later is kept. So an owner that sends its record again repairs a damaged copy.
+- Of two records with one version, the one that arrives later is kept. So an owner that sends its record again, or answers a request with it, repairs a damaged copy.
 - A rebuilt configuration is issued as a new version, which replaces the neighbours' copies. If a field was undecided, the values that they disagreed on are then only in the report.
 - An undecided field has no value until it's set, and later rebuilds report it as undecided too. A copy that has no value for a field still counts toward the total in that field's vote.
 - If a neighbour answers a blank module more than once, its vote is the newest copy in any of its answers, even if it has been replaced since. A blank module that loses power forgets the answers, and asks again.

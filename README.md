@@ -22,6 +22,8 @@ Version 2.1 here is the first record of the second part that has been fitted in 
 
 A rebuild can bring back a value that's out of date or damaged. The modules can't know that, but the simulation does. A field's *right value* is the one in its `module` line, until a change to that field is stored, which the report shows as `changed to version`. A rebuild's report ends with a line such as `wrong: x=old (should be new)` for each decided field that doesn't have its right value, and the log gets a warning for each. Under "At the end", a module that still holds such values gets `(wrong: x, y)`.
 
+A damaged copy is repaired if its owner's record arrives again, as it does at the start of a run and after the owner is powered on. When a module stores its neighbour's record over a different copy of the same version, the report says `b repaired its copy of a (1.1)`, before any other line that the message brings. There's no such line for a `damage` event, a newer version or a write that's cut `before-write`, and repairs aren't logged.
+
 If a `set` that gives a version is skipped, for any reason, the run fails, even if that version is stored later. Each one gets a line such as `Skipped: a as 2.1, at 1000 ms` just above `Messages:`, in the order that they happened, and a warning `skipped` in the log. A plain `set` that's skipped doesn't count, and nor does a change that's cut `before-write`.
 
 | Option | What it sets | Default |
@@ -133,6 +135,7 @@ Of the simulation's verdict, given its right values:
 - That the real flash behaves like its model, and gives back what was written after a power cut at any change to the disk, a failing disk or a checkpoint. Logs of small entries are read back at every length, up to a checkpoint and past it.
 - That a run stops, with that message, just when a flash has lost something. Logs are cut short, altered, removed and rolled back during random runs, which are compared with unharmed ones.
 - That the simulation starts where the model does, does nothing that the model can't, and has a blank module rebuild as soon as it can. The rules about acknowledgments and rebuilds are checked at every step of random runs, on vehicles of two to eight modules in several shapes, and on four kinds of network.
+- That the report has each repair and no other. Every copy is compared before and after each step of random runs.
 - That all copies are of the current version once the network is quiet and every module is on.
 - Reading scenarios, apart from a proof that each link goes both ways between two different modules.
 - That the simulation keeps track of the right values.

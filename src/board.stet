@@ -229,6 +229,7 @@ pub fn Board.vote_provisionally(
 pub data Reaction {
   reply: Body? = none,
   new_version: Version? = none,
+  overwritten: Version? = none,  // of a copy that gave way to a different record of that version
   rebuild: Rebuild? = none,
   revised: List<RevisedField> = [],  // by the rebuild
   cut: CutPoint? = none,
@@ -290,8 +291,26 @@ fn run_node(edit node: Node, input: Input, edit reaction: Reaction) {
   match input {
     :change(values, version) => reaction.new_version = node.change(values, version)
     :message(message) => {
+      disputed = disputed_version(node, message)
       reaction.reply = node.receive(message)
+      if disputed is not none and disputed_version(node, message) is none {
+        reaction.overwritten = disputed
+      }
+
       reaction.rebuild = node.rebuild_if_ready()
     }
   }
+}
+
+// Returns the version of the node's copy of the sender, if the message has that version too but
+// other values.
+fn disputed_version(node: Node, message: Message) -> Version? {
+  sent = match message.body {
+    :update(record) => record
+    :offer(offer) => try offer.own_record
+    :ack(_) | :request(_) => return none
+  }
+
+  held = try node.store.held.get(message.from)
+  if held.version == sent.version and held != sent { held.version } else { none }
 }

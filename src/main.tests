@@ -1806,3 +1806,24 @@ test "neither damage that puts a value right nor a newer version is a repair" wi
       """
   })
 }
+
+// a forgets c's first answer, but keeps its copy of c. c's second answer is the last that it needs.
+test "an answer can repair a copy, which is reported before the rebuild that it brings"
+    with scenarios {
+  events = """
+    at 100 off b
+    at 200 replace a
+    at 300 damage a c y=bad
+    at 400 off a
+    at 500 on b
+    at 600 on a
+    """
+
+  with_tool(() => {
+    expect run_command("- {perfect_network}", input: a_b_and_c + events).stdout.contains("""
+          600 ms  a was powered on
+          600 ms  a repaired its copy of c (1.1)
+          600 ms  a rebuilt its configuration, as version 2.1
+      """)
+  })
+}

@@ -75,6 +75,7 @@ fn describe_outcome(note: Note) -> Text {
     :powered_on => "was powered on"
     :replaced => "was replaced with a blank module"
     :damaged(owner, version) => "was given a damaged copy of {owner} ({version})"
+    :repaired(owner, version) => "repaired its copy of {owner} ({version})"
     :rebuilt(rebuild, issued_as, revised, wrong) =>
       describe_vote("rebuilt its configuration, as version {issued_as}", rebuild, revised, wrong)
     :provisional(vote, waiting_for, revised, wrong) => describe_vote(

@@ -25,6 +25,7 @@ pub type Outcome =
   | powered_on
   | replaced
   | damaged(owner: Text, Version)
+  | repaired(owner: Text, Version)
   | rebuilt(Rebuild, issued_as: Version, revised: List<RevisedField>, wrong: List<WrongValue>)
   | provisional(
     Rebuild,
@@ -179,7 +180,11 @@ fn Vehicle.carry_out(edit self, name: Text, action: Action) {
       var record = copy target.held(owner) else panic("that would have been refused")
       for field, value in values { record.fields[field] = value }
       @note(name, :damaged(owner, record.version))
-      @feed(name, :message(Message { from: owner, to: name, body: :update(record) }))
+      @feed(
+        name,
+        :message(Message { from: owner, to: name, body: :update(record) }),
+        is_damage: true,
+      )
     }
   }
 }
@@ -196,7 +201,7 @@ fn Vehicle.note(edit self, name: Text, take outcome: Outcome) {
   if @next_resend is none { @schedule_resend() }
 }
 
-fn Vehicle.feed(edit self, name: Text, input: Input) {
+fn Vehicle.feed(edit self, name: Text, input: Input, is_damage: Bool = false) {
   // Each rebuild goes into the history, which the report is made from.
   claim if succeeds {
     every Board.react(_, _) returned reaction {
@@ -211,6 +216,11 @@ fn Vehicle.feed(edit self, name: Text, input: Input) {
   reaction = @boards[name].react(input)
   if input is :message(message) and reaction.reply is some(body) {
     @network.send(@now, Message { from: name, to: message.from, body })
+  }
+
+  // `note` would have the module send what's unanswered again, and so alter the rest of the run.
+  if not is_damage and input is :message(message) and reaction.overwritten is some(version) {
+    @history.push(Note { time: @now, name, outcome: :repaired(message.from, version) })
   }
 
   if @patience is not none and input is :message(message) and message.body is :offer(_) {
