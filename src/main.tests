@@ -1827,3 +1827,31 @@ test "an answer can repair a copy, which is reported before the rebuild that it 
       """)
   })
 }
+
+test "an event can't hide behind a comment and a carriage return" with scenarios {
+  with_tool(() => {
+    expect run_command("-", input: a_b_and_c + "# recalibrated\rat 100 set a x=1\n")
+      == CommandResult {
+        exit_code: 2,
+        stderr: "peer-backup: line 5: there's a carriage return inside the line\n",
+      }
+  })
+}
+
+test "carriage returns at a line's end are accepted" with scenarios {
+  input = "module a x=0\r\nmodule b y=0 # the spare\r\r\nlink a b\r\n# recalibrated\r\nat 100 set a x=1 # today\r"
+  with_tool(() => {
+    result = run_command("- {perfect_network}", input: input)
+    expect result.exit_code == 0
+    expect result.stdout == """
+          100 ms  a changed to version 1.2
+
+      At the end:
+      a  on  1.2  x=1
+      b  on  1.1  y=0
+
+      Messages: 6 sent, 0 lost, 0 duplicated
+
+      """
+  })
+}
