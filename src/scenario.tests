@@ -157,3 +157,38 @@ test "every word of every kind of line is read whole, and no comment is" (
     Event { time: 6, name, action: :replace },
   ]
 }
+
+// What an editor may show as one line.
+table Row     | text: Str          | has_event: Bool {
+  empty       | ""                 | false
+  spaces      | " \t"              | false
+  comment     | "# note"           | false
+  hash        | "#"                | false
+  event       | "at 1 off a"       | true
+  event_noted | " at 2 on a # why" | true
+}
+
+table Break       | text: Str {
+  line_feed       | "\n"
+  carriage_return | "\r"
+  both            | "\r\n"
+}
+
+test "whatever ends the lines, each event is read, or else the first doubtful line is named" (
+  rows: List<(Row, Break)>,
+) {
+  var text = copy two_modules, line = 4, follows_return = false, doubtful: Int? = none
+  for (row, ending) in rows {
+    text.add(row.text + ending.text)
+    if follows_return and row is not :empty | :spaces { doubtful = doubtful else line }
+    follows_return = ending == :carriage_return
+    if not follows_return { line += 1 }
+  }
+
+  if doubtful is some(number) {
+    expect parse(text) fails e
+      and "{e}" == "line {number}: there's a carriage return inside the line"
+  } else {
+    expect parse(text).events.size == rows.count(((row, _)) => row.has_event)
+  }
+}
