@@ -1,7 +1,7 @@
 # Notes
 
 ## Open questions about the spec
-None.
+- Should a comment be refused if it has a word after another character that some editors show as a line break, such as U+2028, U+0085, a form feed or a vertical tab? An event could hide there too. The ticket names only the carriage return, so for now all that follows one of those is part of the comment.
 
 ## Rules that must always hold
 1. A module never goes back to a version older than one it has acknowledged, even after a power cycle, and however long its log is.
@@ -20,6 +20,7 @@ None.
 14. No module ever runs on less than it had stored.
 
 ## Other rules
+- A carriage return inside a line is reported ahead of anything else that's wrong with that line. A `#` after one counts as a word, and spaces and tabs don't.
 - A vehicle starts as it leaves the factory: every module is on, at version 1.1, with every backup in place.
 - A module sends its record to each neighbour until that neighbour acknowledges it, and again after each power-on. It repeats every `--delay` milliseconds, or 10 if that's more.
 - Only the copies of the newest version vote. A lone newest copy decides alone, even if it's damaged and older copies agree against it.

@@ -48,6 +48,11 @@ pub fn parse(text: Str) -> Scenario {
 
   var scenario = Scenario {}
   for index, line in text.lines() {
+    // An editor may show the rest as a line of its own, which a comment would then swallow.
+    if line.cut('\r') is (_, some(rest)) and not rest.trim().is_empty() {
+      fail Invalid { line: index + 1, problem: "there's a carriage return inside the line" }
+    }
+
     words = line.words().list()
     comment_start = words.find_where(word => word.starts_with("#")) else words.size
     scenario.add_line(words[..comment_start]) catch e {

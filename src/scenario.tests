@@ -30,6 +30,10 @@ test problem_with {
   "module c =1"             => "line 4: expected FIELD=VALUE, but found =1"
   "module c x=1 x=2"        => "line 4: x is given twice"
   "module c x=\u{1b}"       => "line 4: there's a control character"
+  "module c\rx=1"           => "line 4: there's a carriage return inside the line"
+  "melt \u{1b}\rx"          => "line 4: there's a carriage return inside the line"
+  "# a\r\u{a0}"             => "line 4: there's a carriage return inside the line"
+  "# a\r \t\u{c}\r"         => "none"
   "module c x=1"            => "c isn't linked to any module that could back it up"
   "link a"                  => "line 4: expected link NAME NEIGHBOUR..."
   "link a a"                => "line 4: a can't be its own neighbour"
@@ -111,7 +115,7 @@ table Gap | text: Str {
 
 fn spell(pieces: [Piece]) -> Text { pieces.map(piece => piece.text).join("") }
 
-// A comment may hold any text, including a line that would mean something.
+// A comment may hold any text but a line break, including a line that would mean something.
 test "every word of every kind of line is read whole, and no comment is" (
   name_end: List<Piece>,
   field_end: List<Piece>,
@@ -137,7 +141,8 @@ test "every word of every kind of line is read whole, and no comment is" (
     "at 6 replace {name}",
   ]
 
-  ending = comment.map(text => " #{text.replace("\n", " ")} at 7 on other") else ""
+  ending =
+    comment.map(text => " #{text.replace("\n", " ").replace("\r", " ")} at 7 on other") else ""
   scenario = parse(lines.map(line => (line + ending).replace(" ", gap.text)).join("\n"))
 
   values = Map.of_pairs([(field, value)])
