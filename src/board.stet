@@ -253,6 +253,13 @@ pub fn Board.react(edit self, input: Input) -> Reaction {
     if input is :change(_, some(given)) { entry.record.version == given }
   }
 
+  // One that gives a version above the module's own is stored, unless the power fails.
+  claim if succeeds and input is :change(_, some(given)) and old @running is some(earlier) {
+    if earlier.node.own_record() is some(own) and own.version < given {
+      result.new_version == given or result.cut is not none
+    }
+  }
+
   // No rebuild goes unreported, even if the power fails just after it's saved.
   claim if succeeds {
     every Node.rebuild_if_ready(_) returned rebuild { result.rebuild == rebuild }
