@@ -66,7 +66,7 @@ Losing power or being replaced forgets the provisional configuration and the ans
 
 ## Scenarios
 
-A scenario is a file, or `-` for standard input. Words are separated by spaces, and times are in simulated milliseconds. A `#` starts a comment only at the start of a word, so `part=AB#12` is read whole. Quotes mean nothing, so a value can't have a space: `x="Golf #7"` gives `x` the value `"Golf`, and the rest is a comment. A line may end with carriage returns, but one that has any word after a carriage return, even in a comment, is refused. Declare a module or a link before the lines that use it.
+A scenario is a file, or `-` for standard input. Words are separated by spaces, and times are in simulated milliseconds. A `#` starts a comment only at the start of a word, so `part=AB#12` is read whole. Quotes mean nothing, so a value can't have a space: `x="Golf #7"` gives `x` the value `"Golf`, and the rest is a comment. Only a line feed ends a line, so U+2028, U+0085, a form feed or a vertical tab in a comment is part of that comment. A line may end with carriage returns, but one that has any word after a carriage return, even in a comment, is refused. Declare a module or a link before the lines that use it.
 
 | Line | Meaning |
 |-|-|

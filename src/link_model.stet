@@ -194,7 +194,7 @@ pub fn Link.change_holder(
 }
 
 pub fn Link.rebuild_owner(edit self, choice: FlashChoice) -> Rebuild? {
-  // Rule 6 of NOTES.md: it draws on a copy, and on none that's older than the holder had
+  // Rule 5 of NOTES.md: it draws on a copy, and on none that's older than the holder had
   // acknowledged when the owner was replaced.
   claim if result is some(rebuild) {
     every version in @promised {
