@@ -12,18 +12,35 @@ const three_modules = """
 
   """
 
+const a_b_and_c = "module a x=0\nmodule b y=0\nmodule c y=0\nlink a b c\n"
+
+const workshop = """
+  module engine  variant=EU6-20T calibration=C114 start_stop=on
+  module gearbox variant=DCT7 calibration=G21
+  module brakes  variant=ESC9 hill_hold=on
+  module body    variant=estate tow_hitch=off
+  module dash    units=km language=de
+
+  link engine gearbox brakes body dash
+  link body gearbox brakes dash
+
+  """
+
 const perfect_network = "--loss 0 --duplicates 0 --delay 0"
+const defaults = ""
 
 fn with_tool(scene: fn()) { scenarios.run(main, autostart: false, scene) }
 
-fn run_events(events: Str, options: Str = perfect_network) -> CommandResult {
-  run_command("- {options}", input: three_modules + events)
+// Runs the command on a scenario. It has to be called inside `with_tool`.
+fn run_tool(input: Str, options: Str = perfect_network) -> CommandResult {
+  run_command("- {options}", input: input)
 }
 
 test "a rebuild is reported and logged with the copies that it drew on" with scenarios {
   with_tool(() => {
-    result =
-      run_events("at 10 off dash\nat 20 set engine trim=2\nat 30 replace engine\nat 40 on dash")
+    result = run_tool(
+      three_modules + "at 10 off dash\nat 20 set engine trim=2\nat 30 replace engine\nat 40 on dash"
+    )
     expect result.exit_code == 0
     expect result.stderr == "info: rebuilt module=\"engine\" at_ms=40 sources=\"body@1.2\"\n"
     expect result.stdout == """
@@ -50,7 +67,7 @@ test "a rebuild is reported and logged with the copies that it drew on" with sce
 
 test "an undecided field is reported with each copy's value" with scenarios {
   with_tool(() => {
-    result = run_events("at 10 damage body engine trim=9\nat 20 replace engine")
+    result = run_tool(three_modules + "at 10 damage body engine trim=9\nat 20 replace engine")
     expect result.exit_code == 1
     expect result.stdout.contains("10 ms  body was given a damaged copy of engine (1.1)\n")
     expect result.stdout.contains("  undecided: trim (body has 9, dash has 1)\n")
@@ -72,7 +89,7 @@ test "an update that's acknowledged too late for the rebuild leaves a wrong valu
     """
 
   with_tool(() => {
-    result = run_command("- --loss 0 --seed 5", input: input)
+    result = run_tool(input, "--loss 0 --seed 5")
     expect result.exit_code == 1
     expect result.stdout == """
           500 ms  c was powered off
@@ -119,7 +136,7 @@ test "a lone damaged copy leaves a wrong value, which counts while the module is
     """
 
   with_tool(() => {
-    result = run_command("- {perfect_network}", input: input)
+    result = run_tool(input)
     expect result.exit_code == 1
     expect result.stdout == """
           100 ms  c was powered off
@@ -169,7 +186,7 @@ test "each rebuild reports wrong values, in the module line's order, after undec
     """
 
   with_tool(() => {
-    result = run_command("- {perfect_network}", input: input)
+    result = run_tool(input)
     expect result.exit_code == 1
     expect result.stdout == """
           100 ms  engine was given a damaged copy of body (1.1)
@@ -231,7 +248,7 @@ test "a change gives a field its right value just if it's stored" with scenarios
     """
 
   with_tool(() => {
-    result = run_command("- {perfect_network}", input: input)
+    result = run_tool(input)
     expect result.exit_code == 0
     expect result.stdout == """
           110 ms  a lost power just before storing an update
@@ -279,7 +296,7 @@ test "a wrong value doesn't count at the end once a change has made it right" wi
     """
 
   with_tool(() => {
-    result = run_command("- {perfect_network}", input: input)
+    result = run_tool(input)
     expect result.exit_code == 0
     expect result.stdout == """
           100 ms  c was powered off
@@ -366,7 +383,7 @@ test "the report, the log and the exit code agree with a plain count" (voters: V
   }
 
   with_tool(() => {
-    result = run_command("- {perfect_network}", input: scenario_for(voters))
+    result = run_tool(scenario_for(voters))
     details = (lines + undecided + wrong).map(line => "{" ".repeat(14)}{line}\n").join("")
     expect result.stdout.contains("engine rebuilt its configuration, as version 2.1\n{details}\n")
     expect result.stderr == log + wrong_log
@@ -499,9 +516,7 @@ test "just the values that aren't right are called wrong, and exit 0 means that 
   var rng = random.new(seed)
   input = four_modules + draw_events(1 + seed / 2, edit rng)
   options = if seed % 2 == 0 { perfect_network } else { "--loss 30 --seed {seed}" }
-  with_tool(
-    () => expect_true_verdicts(scenario.parse(input), run_command("- {options}", input: input))
-  )
+  with_tool(() => expect_true_verdicts(scenario.parse(input), run_tool(input, options)))
 }
 
 test "the changes that --random makes give right values too" with scenarios {
@@ -509,12 +524,7 @@ test "the changes that --random makes give right values too" with scenarios {
   written = scenario.parse(four_modules)
   var rng = random.stream(seed, 1)  // These are the incidents that `run_scenario` adds.
   plan = Scenario { ..written, events: random_events.generate(written, 40, 150, edit rng) }
-  with_tool(
-    () => expect_true_verdicts(
-      plan,
-      run_command("- --random 40 --seed {seed}", input: four_modules),
-    )
-  )
+  with_tool(() => expect_true_verdicts(plan, run_tool(four_modules, "--random 40 --seed {seed}")))
 }
 
 // The logging library cuts a value short at 1,000 bytes, unless it's told otherwise.
@@ -523,8 +533,7 @@ test "the log names every source of a gateway that has many neighbours" with sce
   links = units.map(unit => "module {unit} x=1\nlink gateway {unit}\n").join("")
   sources = units.map(unit => "{unit}@1.1").join(" ")
   with_tool(() => {
-    result =
-      run_command("- {perfect_network}", input: "module gateway x=1\n{links}at 10 replace gateway")
+    result = run_tool("module gateway x=1\n{links}at 10 replace gateway")
     expect result.stderr == "info: rebuilt module=\"gateway\" at_ms=10 sources=\"{sources}\"\n"
   })
 }
@@ -533,8 +542,9 @@ test "the log gives a long name whole" with scenarios {
   name = "m".repeat(1500)
   field = "f".repeat(1500)
   with_tool(() => {
-    result = run_events(
-      "module {name} {field}=1\nlink {name} body\nat 10 replace {name}\nat 10 replace body"
+    result = run_tool(
+      three_modules
+        + "module {name} {field}=1\nlink {name} body\nat 10 replace {name}\nat 10 replace body"
     )
     expect result.stderr.contains("info: rebuilt module=\"{name}\" at_ms=10 sources=\"\"\n")
     expect result.stderr.contains("warn: undecided module=\"{name}\" at_ms=10 field=\"{field}\"\n")
@@ -543,7 +553,7 @@ test "the log gives a long name whole" with scenarios {
 
 test "each rebuild is reported under the version that it's issued as" with scenarios {
   with_tool(() => {
-    result = run_events("at 10 replace engine\nat 20 replace engine")
+    result = run_tool(three_modules + "at 10 replace engine\nat 20 replace engine")
     expect result.stdout.contains("10 ms  engine rebuilt its configuration, as version 2.1\n")
     expect result.stdout.contains("20 ms  engine rebuilt its configuration, as version 3.1\n")
   })
@@ -551,15 +561,17 @@ test "each rebuild is reported under the version that it's issued as" with scena
 
 test "an event that's skipped or called off is reported with the reason" with scenarios {
   with_tool(() => {
-    result = run_events("""
-      at 1 on body
-      at 2 off body before-write
-      at 3 on body
-      at 4 off engine
-      at 5 off engine after-write
-      at 6 replace body
-      at 7 damage body engine trim=9
-      """)
+    result = run_tool(
+      three_modules + """
+        at 1 on body
+        at 2 off body before-write
+        at 3 on body
+        at 4 off engine
+        at 5 off engine after-write
+        at 6 replace body
+        at 7 damage body engine trim=9
+        """
+    )
     expect result.stdout.lines().first_items(6).map(line => line.trim()) == [
       "1 ms  body wasn't powered on, since it's on",
       "3 ms  body kept its power, since it had no update to store",
@@ -573,7 +585,7 @@ test "an event that's skipped or called off is reported with the reason" with sc
 
 test "a module whose copies are all gone has every field undecided" with scenarios {
   with_tool(() => {
-    result = run_events("at 10 replace engine\nat 10 replace body")
+    result = run_tool(three_modules + "at 10 replace engine\nat 10 replace body")
     expect result.exit_code == 1
     expect result.stdout.contains("drew on: nothing, since no neighbour had a copy\n")
     expect result.stdout.contains("  undecided: doors\n")
@@ -584,7 +596,8 @@ test "a module whose copies are all gone has every field undecided" with scenari
 
 test "a module that's still blank says whom it's waiting for" with scenarios {
   with_tool(() => {
-    result = run_events("at 10 off dash\nat 20 replace engine\nat 30 set engine trim=2")
+    result =
+      run_tool(three_modules + "at 10 off dash\nat 20 replace engine\nat 30 set engine trim=2")
     expect result.exit_code == 1
     expect result.stdout.contains("30 ms  engine wasn't changed, since it's blank\n")
     expect result.stdout.contains("engine  on   blank  waiting for dash\n")
@@ -611,7 +624,7 @@ test "a module has its last change after a long log, whether it stays off or not
   notes = history.map(((time, note)) => "{"{time}".pad_start(7)} ms  a {note}\n").join("")
   power = switches[switches.size - 1]
   with_tool(() => {
-    result = run_command("- {perfect_network}", input: input)
+    result = run_tool(input)
     expect result.exit_code == 0
     expect result.stdout == """
       {notes}
@@ -627,13 +640,13 @@ test "a module has its last change after a long log, whether it stays off or not
 
 test "a seed decides the run" with scenarios {
   with_tool(() => {
-    first = run_events("at 10 replace engine", "--seed 7")
-    expect run_events("at 10 replace engine", "--seed 7") == first
-    expect run_events("at 10 replace engine", "--seed 8") != first
+    first = run_tool(three_modules + "at 10 replace engine", "--seed 7")
+    expect run_tool(three_modules + "at 10 replace engine", "--seed 7") == first
+    expect run_tool(three_modules + "at 10 replace engine", "--seed 8") != first
 
-    incidents = run_events("", "--random 20")
+    incidents = run_tool(three_modules, "--random 20")
     expect incidents.stdout.contains("rebuilt its configuration")
-    expect run_events("", "--random 20") == incidents
+    expect run_tool(three_modules, "--random 20") == incidents
   })
 }
 
@@ -648,7 +661,7 @@ test "a # inside a value is kept, through a change and a rebuild" with scenarios
     """
 
   with_tool(() => {
-    result = run_command("- {perfect_network}", input: input)
+    result = run_tool(input)
     expect result.exit_code == 0
     expect result.stdout == """
           100 ms  a changed to version 1.2
@@ -670,7 +683,7 @@ test "a # inside a value is kept, through a change and a rebuild" with scenarios
 
 test "a # inside a name is part of that name" with scenarios {
   with_tool(() => {
-    expect run_command("-", input: "module a x=1\nmodule b y=1\nlink a b\nat 100 off a#note\n")
+    expect run_tool("module a x=1\nmodule b y=1\nlink a b\nat 100 off a#note\n", defaults)
       == CommandResult {
         exit_code: 2,
         stderr: "peer-backup: line 4: no module a#note has been declared\n",
@@ -680,7 +693,7 @@ test "a # inside a name is part of that name" with scenarios {
 
 test "bad input exits with 2" with scenarios {
   with_tool(() => {
-    expect run_events("at 1 off radio") == CommandResult {
+    expect run_tool(three_modules + "at 1 off radio") == CommandResult {
       exit_code: 2,
       stderr: "peer-backup: line 5: no module radio has been declared\n",
     }
@@ -689,29 +702,20 @@ test "bad input exits with 2" with scenarios {
       == CommandResult { exit_code: 2, stderr: "peer-backup: the scenario isn't UTF-8\n" }
     expect run_command("x")
       == CommandResult { exit_code: 2, stderr: "peer-backup: \"x\": no such file or folder\n" }
-    expect run_events("", "--loss 100").exit_code == 2
+    expect run_tool(three_modules, "--loss 100").exit_code == 2
   })
 }
 
 test "a replacement runs on a provisional configuration while a neighbour stays off"
     with scenarios {
-  input = """
-    module engine  variant=EU6-20T calibration=C114 start_stop=on
-    module gearbox variant=DCT7 calibration=G21
-    module brakes  variant=ESC9 hill_hold=on
-    module body    variant=estate tow_hitch=off
-    module dash    units=km language=de
-
-    link engine gearbox brakes body dash
-    link body gearbox brakes dash
-
+  input = workshop + """
     at 100  off dash
     at 200  set engine calibration=C115
     at 1000 replace engine
     """
 
   with_tool(() => {
-    result = run_command("- --patience 300", input: input)
+    result = run_tool(input, "--patience 300")
     expect result.exit_code == 1
     expect result.stdout == """
           100 ms  dash was powered off
@@ -758,7 +762,7 @@ test "an answer with no copy doesn't count toward half of the neighbours" with s
     """
 
   with_tool(() => {
-    result = run_command("- {perfect_network} --patience 100", input: input)
+    result = run_tool(input, "{perfect_network} --patience 100")
     expect result.exit_code == 1
     expect result.stdout == """
           100 ms  c was powered off
@@ -807,7 +811,7 @@ test "losing power or being replaced starts the wait again" with scenarios {
     """
 
   with_tool(() => {
-    result = run_command("- {perfect_network} --patience 100", input: input)
+    result = run_tool(input, "{perfect_network} --patience 100")
     expect result.exit_code == 1
     expect result.stdout == """
           100 ms  c was powered off
@@ -857,7 +861,7 @@ test "a module that rebuilds at once takes none, and an answer that changes noth
     """
 
   with_tool(() => {
-    result = run_command("- {perfect_network} --patience 0", input: input)
+    result = run_tool(input, "{perfect_network} --patience 0")
     expect result.exit_code == 0
     expect result.stdout == """
          1000 ms  a was replaced with a blank module
@@ -911,7 +915,7 @@ test "a module on a provisional configuration is still blank to its neighbours" 
     """
 
   with_tool(() => {
-    result = run_command("- {perfect_network} --patience 100", input: input)
+    result = run_tool(input, "{perfect_network} --patience 100")
     expect result.exit_code == 1
     expect result.stdout == """
           100 ms  d was powered off
@@ -972,7 +976,7 @@ test "a run lasts until the longest patience is over" with scenarios {
     """
 
   with_tool(() => {
-    result = run_command("- {perfect_network} --patience 4294967295", input: input)
+    result = run_tool(input, "{perfect_network} --patience 4294967295")
     expect result.exit_code == 1
     expect result.stdout == """
           100 ms  b was given a damaged copy of a (1.1)
@@ -1009,7 +1013,7 @@ test "a run lasts until the longest patience is over" with scenarios {
 test "a patience that isn't from 0 to 4294967295 is a bad option" with scenarios {
   value = each("-1", "4294967296", "1.5", "1s", "soon", "")
   with_tool(() => {
-    result = run_events("", "--patience={value}")
+    result = run_tool(three_modules, "--patience={value}")
     expect result.exit_code == 2 and result.stdout == "" and result.stderr.contains("--patience")
   })
 }
@@ -1036,7 +1040,7 @@ test "a change is skipped until the rebuild, which says what it revised" with sc
     """
 
   with_tool(() => {
-    result = run_command("- {perfect_network} --patience 100", input: input)
+    result = run_tool(input, "{perfect_network} --patience 100")
     expect result.exit_code == 0
     expect result.stdout == """
           100 ms  b was powered off
@@ -1100,7 +1104,7 @@ test "a later answer can give a provisional field a value, and the last can take
     """
 
   with_tool(() => {
-    result = run_command("- {perfect_network} --patience 100", input: input)
+    result = run_tool(input, "{perfect_network} --patience 100")
     expect result.exit_code == 1
     expect result.stdout == """
           100 ms  b was given a damaged copy of a (1.1)
@@ -1173,7 +1177,7 @@ test "revised fields come in the module line's order before wrong ones, even if 
   is_cut = each(false, true)
   input = revised_by_last_answer + if is_cut { "at 80 off a after-write" } else { "" }
   with_tool(() => {
-    result = run_command("- {perfect_network} --patience 0", input: input)
+    result = run_tool(input, "{perfect_network} --patience 0")
     expect result.stdout.contains("""
           100 ms  a rebuilt its configuration, as version 2.1
                     drew on: c (1.2)
@@ -1195,10 +1199,7 @@ test "a rebuild revises nothing of a provisional configuration that was forgotte
   events =
     each("at 86 replace a", "at 86 off a\nat 105 on a", "at 86 off a before-write\nat 105 on a")
   with_tool(() => {
-    report = run_command(
-      "- {perfect_network} --patience 25",
-      input: revised_by_last_answer + events,
-    ).stdout
+    report = run_tool(revised_by_last_answer + events, "{perfect_network} --patience 25").stdout
     expect report.contains("85 ms  a is running on a provisional configuration")
     expect report.contains("a rebuilt its configuration") and not report.contains("revised")
   })
@@ -1224,8 +1225,8 @@ test "with or without a patience, a run has the same events, messages and exit c
   input = four_modules + "at 0 off d\n" + draw_events(5 + seed, edit rng)
   options = if seed % 2 == 0 { perfect_network } else { "--loss 30 --seed {seed}" }
   with_tool(() => {
-    plain = run_command("- {options}", input: input)
-    patient = run_command("- {options} --patience {[0, 15, 60][seed % 3]}", input: input)
+    plain = run_tool(input, options)
+    patient = run_tool(input, "{options} --patience {[0, 15, 60][seed % 3]}")
     expect not plain.stdout.contains("provisional") and not plain.stdout.contains("revised")
     expect without_provisional(patient.stdout) == without_provisional(plain.stdout)
     expect patient.stdout.lines().last() == plain.stdout.lines().last()
@@ -1236,16 +1237,7 @@ test "with or without a patience, a run has the same events, messages and exit c
 
 test "a change has the version that its line gives, in the report and in the neighbours' copies"
     with scenarios {
-  input = """
-    module engine  variant=EU6-20T calibration=C114 start_stop=on
-    module gearbox variant=DCT7 calibration=G21
-    module brakes  variant=ESC9 hill_hold=on
-    module body    variant=estate tow_hitch=off
-    module dash    units=km language=de
-
-    link engine gearbox brakes body dash
-    link body gearbox brakes dash
-
+  input = workshop + """
     at 100  off dash
     at 200  set engine as 1.7 calibration=C120
     at 1000 replace engine
@@ -1253,7 +1245,7 @@ test "a change has the version that its line gives, in the report and in the nei
     """
 
   with_tool(() => {
-    result = run_command("-", input: input)
+    result = run_tool(input, defaults)
     expect result.exit_code == 0
     expect result.stdout == """
           100 ms  dash was powered off
@@ -1294,7 +1286,7 @@ test "a plain change goes on from a given version" with scenarios {
     """
 
   with_tool(() => {
-    result = run_command("- {perfect_network}", input: input)
+    result = run_tool(input)
     expect result.exit_code == 0
     expect result.stdout == """
           100 ms  a changed to version 1.9
@@ -1332,7 +1324,7 @@ test "a replacement can be given any later revision, up to the largest" with sce
     """
 
   with_tool(() => {
-    result = run_command("- {perfect_network}", input: input)
+    result = run_tool(input)
     expect result.exit_code == 0
     expect result.stdout == """
           100 ms  a was replaced with a blank module
@@ -1376,7 +1368,7 @@ test "a given version is taken just if the change is stored before the power fai
     """
 
   with_tool(() => {
-    result = run_command("- {perfect_network}", input: input)
+    result = run_tool(input)
     expect result.exit_code == 0
     expect result.stdout == """
           200 ms  a lost power just before storing an update
@@ -1415,7 +1407,7 @@ test "a change with a version is skipped if the module is off, blank or provisio
     """
 
   with_tool(() => {
-    result = run_command("- {perfect_network} --patience 100", input: input)
+    result = run_tool(input, "{perfect_network} --patience 100")
     expect result.exit_code == 1
     expect result.stdout == """
           100 ms  c was powered off
@@ -1458,7 +1450,7 @@ test "a field may be called as" with scenarios {
     """
 
   with_tool(() => {
-    result = run_command("- {perfect_network}", input: input)
+    result = run_tool(input)
     expect result.exit_code == 0
     expect result.stdout == """
           100 ms  a changed to version 1.2
@@ -1477,12 +1469,12 @@ test "a field may be called as" with scenarios {
 test "a bad version, or one with no value after it, exits with 2" with scenarios {
   modules = "module a x=1 y=1\nmodule b k=1\nmodule c k=1\nlink a b c\n"
   with_tool(() => {
-    expect run_command("-", input: modules + "at 100 set a as 1.0 x=2\n") == CommandResult {
+    expect run_tool(modules + "at 100 set a as 1.0 x=2\n", defaults) == CommandResult {
       exit_code: 2,
       stderr: "peer-backup: line 5: the version has to be two numbers from 1 to 4294967295, as in 1.7\n",
     }
 
-    expect run_command("-", input: modules + "at 100 set a as 1.7\n") == CommandResult {
+    expect run_tool(modules + "at 100 set a as 1.7\n", defaults) == CommandResult {
       exit_code: 2,
       stderr: "peer-backup: line 5: expected set NAME as VERSION FIELD=VALUE...\n",
     }
@@ -1492,13 +1484,15 @@ test "a bad version, or one with no value after it, exits with 2" with scenarios
 test "a change to a version that's been reached is skipped, and leaves a cut for the next"
     with scenarios {
   with_tool(() => {
-    result = run_events("""
-      at 10 set engine as 2.7 trim=2
-      at 20 off engine after-write
-      at 30 set engine as {each("2.7", "2.6", "1.9")} variant=US
-      at 40 set engine trim=3
-      at 50 set engine as 1.1 variant=US
-      """)
+    result = run_tool(
+      three_modules + """
+        at 10 set engine as 2.7 trim=2
+        at 20 off engine after-write
+        at 30 set engine as {each("2.7", "2.6", "1.9")} variant=US
+        at 40 set engine trim=3
+        at 50 set engine as 1.1 variant=US
+        """
+    )
     expect result.exit_code == 1
     expect result.stdout.lines().first_items(8).map(line => line.trim()) == [
       "10 ms  engine changed to version 2.7",
@@ -1517,13 +1511,15 @@ test "a rebuild is above a version of a later generation, and so replaces its co
     with scenarios {
   generation = each(2, 3, 4294967295)
   with_tool(() => {
-    result = run_events("""
-      at 10 set engine as {generation}.1 trim=2
-      at 20 {each("off", "on")} engine
-      at 30 replace engine
-      at 40 set engine trim=3
-      at 50 replace engine
-      """)
+    result = run_tool(
+      three_modules + """
+        at 10 set engine as {generation}.1 trim=2
+        at 20 {each("off", "on")} engine
+        at 30 replace engine
+        at 40 set engine trim=3
+        at 50 replace engine
+        """
+    )
     expect result.exit_code == 0
     expect result.stdout.contains("rebuilt its configuration, as version {generation + 1}.1\n")
     expect result.stdout.contains("drew on: body ({generation + 1}.2), dash ({generation + 1}.2)\n")
@@ -1533,7 +1529,8 @@ test "a rebuild is above a version of a later generation, and so replaces its co
 
 test "a plain change goes on from the largest version that a line can give" with scenarios {
   with_tool(() => {
-    result = run_events("at 10 set engine as 1.4294967295 trim=2\nat 20 set engine trim=3")
+    result =
+      run_tool(three_modules + "at 10 set engine as 1.4294967295 trim=2\nat 20 set engine trim=3")
     expect result.stdout.contains("20 ms  engine changed to version 1.4294967296\n")
   })
 }
@@ -1575,13 +1572,11 @@ test "versions and right values are as in the plain models, whatever versions th
 
   options = if seed % 2 == 0 { perfect_network } else { "--loss 30 --seed {seed}" }
   with_tool(() => {
-    result = run_command("- {options}", input: input)
+    result = run_tool(input, options)
     expect_true_versions(scenario.parse(input), result.stdout)
     expect_true_verdicts(scenario.parse(input), result)
   })
 }
-
-const a_b_and_c = "module a x=0\nmodule b y=0\nmodule c y=0\nlink a b c\n"
 
 test "a replay fails if the rebuild has taken a recorded change's version" with scenarios {
   events = """
@@ -1590,7 +1585,7 @@ test "a replay fails if the rebuild has taken a recorded change's version" with 
     """
 
   with_tool(() => {
-    result = run_command("-", input: a_b_and_c + events)
+    result = run_tool(a_b_and_c + events, defaults)
     expect result.exit_code == 1
     expect result.stdout == """
           100 ms  a was replaced with a blank module
@@ -1627,7 +1622,7 @@ test "skipped versions are listed as they happened, even one that's stored later
     """
 
   with_tool(() => {
-    result = run_command("- {perfect_network}", input: a_b_and_c + events)
+    result = run_tool(a_b_and_c + events)
     expect result.exit_code == 1
     expect result.stdout == """
           100 ms  b changed to version 1.7
@@ -1665,7 +1660,7 @@ test "a skipped plain change, and one that's cut before the write, don't fail th
     """
 
   with_tool(() => {
-    result = run_command("- {perfect_network}", input: a_b_and_c + events)
+    result = run_tool(a_b_and_c + events)
     expect result.exit_code == 0
     expect result.stdout == """
           200 ms  a lost power just before storing an update
@@ -1692,7 +1687,7 @@ test "a repair is reported, so that a vote doesn't seem to have survived damage"
     """
 
   with_tool(() => {
-    result = run_command("-", input: a_b_and_c + events)
+    result = run_tool(a_b_and_c + events, defaults)
     expect result.exit_code == 0
     expect result.stdout == """
             0 ms  b was given a damaged copy of a (1.1)
@@ -1733,7 +1728,7 @@ test "a repair is reported just if it's stored before the power fails" with scen
     """
 
   with_tool(() => {
-    result = run_command("- {perfect_network}", input: a_b_and_c + events)
+    result = run_tool(a_b_and_c + events)
     expect result.exit_code == 0
     expect result.stdout == """
           100 ms  b was given a damaged copy of a (1.1)
@@ -1778,7 +1773,7 @@ test "neither damage that puts a value right nor a newer version is a repair" wi
     """
 
   with_tool(() => {
-    result = run_command("- {perfect_network}", input: a_b_and_c + events)
+    result = run_tool(a_b_and_c + events)
     expect result.exit_code == 0
     expect result.stdout == """
           100 ms  b was given a damaged copy of a (1.1)
@@ -1820,7 +1815,7 @@ test "an answer can repair a copy, which is reported before the rebuild that it 
     """
 
   with_tool(() => {
-    expect run_command("- {perfect_network}", input: a_b_and_c + events).stdout.contains("""
+    expect run_tool(a_b_and_c + events).stdout.contains("""
           600 ms  a was powered on
           600 ms  a repaired its copy of c (1.1)
           600 ms  a rebuilt its configuration, as version 2.1
@@ -1830,18 +1825,17 @@ test "an answer can repair a copy, which is reported before the rebuild that it 
 
 test "an event can't hide behind a comment and a carriage return" with scenarios {
   with_tool(() => {
-    expect run_command("-", input: a_b_and_c + "# recalibrated\rat 100 set a x=1\n")
-      == CommandResult {
-        exit_code: 2,
-        stderr: "peer-backup: line 5: there's a carriage return inside the line\n",
-      }
+    expect run_tool(a_b_and_c + "# recalibrated\rat 100 set a x=1\n", defaults) == CommandResult {
+      exit_code: 2,
+      stderr: "peer-backup: line 5: there's a carriage return inside the line\n",
+    }
   })
 }
 
 test "carriage returns at a line's end are accepted" with scenarios {
   input = "module a x=0\r\nmodule b y=0 # the spare\r\r\nlink a b\r\n# recalibrated\r\nat 100 set a x=1 # today\r"
   with_tool(() => {
-    result = run_command("- {perfect_network}", input: input)
+    result = run_tool(input)
     expect result.exit_code == 0
     expect result.stdout == """
           100 ms  a changed to version 1.2
