@@ -1,38 +1,19 @@
-// These tests run the real main on a simulated machine.
+// Runs the real main on a simulated machine, and tests its options and its bad input. The other
+// tests of the whole command are in command/, with a file for each subject.
+import random
 import server/scenarios { CommandResult, run_command }
-import ./records { Version }
-import ./samples { draw_version, version }
-import ./scenario { Event }
+import ./samples { draw_version }
+import ./command/vehicles { a_b_and_c, four_modules, three_modules, workshop }
+import ./command/verdict_model { expect_true_verdicts }
+import ./command/version_model { expect_true_versions }
 
-const three_modules = """
-  module engine variant=EU trim=1
-  module body doors=2
-  module dash units=km
-  link engine body dash
+pub const perfect_network = "--loss 0 --duplicates 0 --delay 0"
+pub const defaults = ""
 
-  """
-
-const a_b_and_c = "module a x=0\nmodule b y=0\nmodule c y=0\nlink a b c\n"
-
-const workshop = """
-  module engine  variant=EU6-20T calibration=C114 start_stop=on
-  module gearbox variant=DCT7 calibration=G21
-  module brakes  variant=ESC9 hill_hold=on
-  module body    variant=estate tow_hitch=off
-  module dash    units=km language=de
-
-  link engine gearbox brakes body dash
-  link body gearbox brakes dash
-
-  """
-
-const perfect_network = "--loss 0 --duplicates 0 --delay 0"
-const defaults = ""
-
-fn with_tool(scene: fn()) { scenarios.run(main, autostart: false, scene) }
+pub fn with_tool(scene: fn()) { scenarios.run(main, autostart: false, scene) }
 
 // Runs the command on a scenario. It has to be called inside `with_tool`.
-fn run_tool(input: Str, options: Str = perfect_network) -> CommandResult {
+pub fn run_tool(input: Str, options: Str = perfect_network) -> CommandResult {
   run_command("- {options}", input: input)
 }
 
@@ -326,168 +307,8 @@ test "a wrong value doesn't count at the end once a change has made it right" wi
   })
 }
 
-type Value = red | green | blue
-
-const field_names: List<Text> = ["variant", "trim", "roof"]
-const values_after_change: List<Value> = [:red, :green, :blue]
-
-// What one neighbour's copy of the engine holds. An outdated one has missed the engine's change.
-data Voter { values: [Value; 3], is_outdated: Bool }
-
-type Voters = List<Voter> where 1 <= it.size <= 6
-
-// The engine is replaced at 40 ms, when neighbour n0 has the first of these copies, and so on.
-fn scenario_for(voters: Voters) -> Text {
-  var text = "module engine variant=red trim=red roof=blue\nat 20 set engine trim=green\n"
-  for number, voter in voters {
-    text.add("module n{number} x=1\nlink engine n{number}\n")
-    values = List.filled_by(3, at => "{field_names[at]}={voter.values[at].name}").join(" ")
-    text.add("at {if voter.is_outdated { 10 } else { 30 }} damage n{number} engine {values}\n")
-    text.add("at {if voter.is_outdated { 15 } else { 35 }} off n{number}\nat 50 on n{number}\n")
-  }
-
-  text + "at 40 replace engine\n"
-}
-
-test "the report, the log and the exit code agree with a plain count" (voters: Voters)
-    with scenarios {
-  is_all_outdated = voters.all(voter => voter.is_outdated)
-  numbers = List.filled_by(voters.size, number => number)
-  newest = numbers.filter(number => is_all_outdated or not voters[number].is_outdated)
-  older = numbers.filter(number => not newest.has(number))
-  version = if is_all_outdated { "1.1" } else { "1.2" }
-
-  var lines: List<Text> = ["drew on: {newest.map(n => "n{n} ({version})").join(", ")}"]
-  if not older.is_empty() {
-    lines.push("too old: {older.map(n => "n{n} (1.1)").join(", ")}")
-  }
-
-  sources = newest.map(n => "n{n}@{version}").join(" ")
-  var log = "info: rebuilt module=\"engine\" at_ms=50 sources=\"{sources}\"\n"
-  var undecided = List<Text>(), wrong = List<Text>(), wrong_log = ""
-  for at, field in field_names {
-    votes = newest.map(n => voters[n].values[at])
-    if Value.all.first_where(value => votes.count(vote => vote == value) > votes.size / 2)
-        is some(winner) {
-      count = votes.count(vote => vote == winner)
-      lines.push("decided: {field}={winner.name} ({count} of {votes.size})")
-      if winner != values_after_change[at] {
-        wrong.push("wrong: {field}={winner.name} (should be {values_after_change[at].name})")
-        wrong_log.add("warn: wrong module=\"engine\" at_ms=50 field=\"{field}\"\n")
-      }
-    } else {
-      held = newest.map(n => "n{n} has {voters[n].values[at].name}").join(", ")
-      undecided.push("undecided: {field} ({held})")
-      log.add("warn: undecided module=\"engine\" at_ms=50 field=\"{field}\"\n")
-    }
-  }
-
-  with_tool(() => {
-    result = run_tool(scenario_for(voters))
-    details = (lines + undecided + wrong).map(line => "{" ".repeat(14)}{line}\n").join("")
-    expect result.stdout.contains("engine rebuilt its configuration, as version 2.1\n{details}\n")
-    expect result.stderr == log + wrong_log
-    expect result.exit_code == if undecided.is_empty() and wrong.is_empty() { 0 } else { 1 }
-  })
-}
-
-// A plain model of the right values and the skipped versions, which follows a report from its top.
-type Audit {
-  right: Map<Text, Map<Text, Text>>,  // by module, and then by field
-  changes_left: List<Event>,
-  warnings: List<Text> = [],  // what the log should have said so far
-  skipped: List<Text> = [],   // the lines that the report should have above its last
-}
-
-// Returns each word of the form FIELD=VALUE.
-fn values_in(text: Str) -> Map<Text, Text> {
-  var values = Map<Text, Text>()
-  for word in text.words() {
-    if word.cut('=') is (field, some(value)) { values[field] = value }
-  }
-
-  values
-}
-
-fn Audit.wrong_fields(self, name: Text, values: Map<Text, Text>) -> List<Text> {
-  @right[name].keys().filter(field => values.has(field) and values[field] != @right[name][field])
-}
-
-// `lines` is what the report says of one event or rebuild.
-fn Audit.check_note(edit self, lines: [Text]) {
-  words = lines[0].words().list()
-  [time, "ms", name, ..] = words else panic("a note has a time and a name")
-  is_stored = lines[0].contains("changed to version")
-  is_skipped = lines[0].contains("wasn't changed") or lines[0].contains("just before storing")
-  next_change = @changes_left.find_where(event => "{event.time}" == time and event.name == name)
-  if (is_stored or is_skipped) and next_change is some(at) {
-    :set(values, given) = @changes_left.remove(at).action else panic("that's a change")
-    if is_stored {
-      for field, value in values { @right[name][field] = value }
-    } else if given is some(wanted) and not lines[0].contains("just before storing") {
-      @skipped.push("Skipped: {name} as {wanted}, at {time} ms")
-      @warnings.push("warn: skipped module=\"{name}\" at_ms={time} version=\"{wanted}\"")
-    }
-  }
-
-  decided = values_in(lines.filter(line => line.starts_with("decided:")).join(" "))
-  var expected = lines.filter(line => not line.starts_with("wrong:"))
-  for field in @wrong_fields(name, decided) {
-    expected.push("wrong: {field}={decided[field]} (should be {@right[name][field]})")
-    @warnings.push("warn: wrong module=\"{name}\" at_ms={time} field=\"{field}\"")
-  }
-
-  expect expected == lines
-}
-
-// Works out the right values and the skipped versions from the scenario and the changes that the
-// report shows, and checks all that the report, the log and the exit code say about them.
-fn expect_true_verdicts(plan: Scenario, result: CommandResult) {
-  (history, some(rest)) = result.stdout.cut_text("At the end:\n") else panic("there's a report")
-  var notes = List<List<Text>>()
-  for line in history.lines() {
-    if line.contains(" ms  ") { notes.push([]) }
-    if not line.is_blank() { notes[notes.size - 1].push(line.trim()) }
-  }
-
-  var audit = Audit {
-    right: Map.of_pairs(plan.modules.map((name, design) => (name, design.fields))),
-    changes_left: plan.events.filter(event => event.action is :set(_, _)),
-  }
-
-  for lines in notes { audit.check_note(lines) }
-  logged = result.stderr.lines()
-    .filter(line => line.starts_with("warn: wrong") or line.starts_with("warn: skipped"))
-  expect logged.join("\n") == audit.warnings.join("\n")
-
-  ending = rest.lines()
-  expect ending[plan.modules.size + 1..ending.size - 1].join("\n") == audit.skipped.join("\n")
-
-  var is_all_right = audit.skipped.is_empty()
-  for at, name in plan.modules.keys() {
-    row = rest.lines()[at].cut_text(" (waiting for ").0
-    wrong = audit.wrong_fields(name, values_in(row))
-    expect row.cut_text(" (wrong: ").1
-      == if wrong.is_empty() { none } else { "{wrong.join(", ")})" }
-    if values_in(row) != audit.right[name] or row.contains("provisional") { is_all_right = false }
-  }
-
-  expect result.exit_code == if is_all_right { 0 } else { 1 }
-}
-
-// The fields aren't in alphabetical order. a's copies can outvote each other, and d has just one.
-const four_modules = """
-  module a z=0 x=0 y=0
-  module b z=0 x=0 y=0
-  module c z=0 x=0 y=0
-  module d z=0 x=0 y=0
-  link a b c d
-  link b c
-
-  """
-
 // With so few values, a change or damage often happens to put a wrong one right.
-fn draw_events(count: Int, edit rng: random.Rng) -> Text {
+pub fn draw_events(count: Int, edit rng: random.Rng) -> Text {
   var text = "", time = 0
   for _ in 0..count {
     time += rng.between(1, 40)
@@ -1533,30 +1354,6 @@ test "a plain change goes on from the largest version that a line can give" with
       run_tool(three_modules + "at 10 set engine as 1.4294967295 trim=2\nat 20 set engine trim=3")
     expect result.stdout.contains("20 ms  engine changed to version 1.4294967296\n")
   })
-}
-
-// A plain model of the versions, which follows a report from its top. No two events may share a
-// time.
-fn expect_true_versions(plan: Scenario, report: Str) {
-  var latest = Map.of(plan.modules.keys(), name => (name, version(1, 1)))
-  for line in report.lines() {
-    (time, some(rest)) = line.trim().cut_text(" ms  ") else continue
-    (name, some(note)) = rest.cut(' ') else panic("a note has a name")
-    action = plan.events.first_where(event => "{event.time}" == time)?.action
-    given: Version? = if action is some(:set(_, wanted)) { wanted } else { none }
-    earlier = copy latest[name]
-    if note.starts_with("changed") {
-      latest[name] = given else version(earlier.generation, earlier.revision + 1)
-      expect note == "changed to version {latest[name]}" and latest[name] > earlier
-    } else if note.contains("already") {
-      expect note == "wasn't changed, since it's already at version {earlier}"
-      expect given is some(wanted) and wanted <= earlier
-    } else if note.starts_with("was replaced") {
-      latest[name] = version(earlier.generation + 1, 1)
-    } else if note.starts_with("rebuilt") {
-      expect note == "rebuilt its configuration, as version {earlier}"
-    }
-  }
 }
 
 test "versions and right values are as in the plain models, whatever versions the changes give"
