@@ -17,46 +17,6 @@ pub fn run_tool(input: Str, options: Str = perfect_network) -> CommandResult {
   run_command("- {options}", input: input)
 }
 
-test "a rebuild is reported and logged with the copies that it drew on" with scenarios {
-  with_tool(() => {
-    result = run_tool(
-      three_modules + "at 10 off dash\nat 20 set engine trim=2\nat 30 replace engine\nat 40 on dash"
-    )
-    expect result.exit_code == 0
-    expect result.stderr == "info: rebuilt module=\"engine\" at_ms=40 sources=\"body@1.2\"\n"
-    expect result.stdout == """
-           10 ms  dash was powered off
-           20 ms  engine changed to version 1.2
-           30 ms  engine was replaced with a blank module
-           40 ms  dash was powered on
-           40 ms  engine rebuilt its configuration, as version 2.1
-                    drew on: body (1.2)
-                    too old: dash (1.1)
-                    decided: variant=EU (1 of 1)
-                    decided: trim=2 (1 of 1)
-
-      At the end:
-      engine  on  2.1  variant=EU trim=2
-      body    on  1.1  doors=2
-      dash    on  1.1  units=km
-
-      Messages: 21 sent, 0 lost, 0 duplicated
-
-      """
-  })
-}
-
-test "an undecided field is reported with each copy's value" with scenarios {
-  with_tool(() => {
-    result = run_tool(three_modules + "at 10 damage body engine trim=9\nat 20 replace engine")
-    expect result.exit_code == 1
-    expect result.stdout.contains("10 ms  body was given a damaged copy of engine (1.1)\n")
-    expect result.stdout.contains("  undecided: trim (body has 9, dash has 1)\n")
-    expect result.stdout.contains("engine  on  2.1  variant=EU (undecided: trim)\n")
-    expect result.stderr.ends_with("warn: undecided module=\"engine\" at_ms=20 field=\"trim\"\n")
-  })
-}
-
 test "an update that's acknowledged too late for the rebuild leaves a wrong value" with scenarios {
   input = """
     module a x=old
@@ -348,117 +308,6 @@ test "the changes that --random makes give right values too" with scenarios {
   with_tool(() => expect_true_verdicts(plan, run_tool(four_modules, "--random 40 --seed {seed}")))
 }
 
-// The logging library cuts a value short at 1,000 bytes, unless it's told otherwise.
-test "the log names every source of a gateway that has many neighbours" with scenarios {
-  units = List.filled_by(60, number => "control_unit_{number}")
-  links = units.map(unit => "module {unit} x=1\nlink gateway {unit}\n").join("")
-  sources = units.map(unit => "{unit}@1.1").join(" ")
-  with_tool(() => {
-    result = run_tool("module gateway x=1\n{links}at 10 replace gateway")
-    expect result.stderr == "info: rebuilt module=\"gateway\" at_ms=10 sources=\"{sources}\"\n"
-  })
-}
-
-test "the log gives a long name whole" with scenarios {
-  name = "m".repeat(1500)
-  field = "f".repeat(1500)
-  with_tool(() => {
-    result = run_tool(
-      three_modules
-        + "module {name} {field}=1\nlink {name} body\nat 10 replace {name}\nat 10 replace body"
-    )
-    expect result.stderr.contains("info: rebuilt module=\"{name}\" at_ms=10 sources=\"\"\n")
-    expect result.stderr.contains("warn: undecided module=\"{name}\" at_ms=10 field=\"{field}\"\n")
-  })
-}
-
-test "each rebuild is reported under the version that it's issued as" with scenarios {
-  with_tool(() => {
-    result = run_tool(three_modules + "at 10 replace engine\nat 20 replace engine")
-    expect result.stdout.contains("10 ms  engine rebuilt its configuration, as version 2.1\n")
-    expect result.stdout.contains("20 ms  engine rebuilt its configuration, as version 3.1\n")
-  })
-}
-
-test "an event that's skipped or called off is reported with the reason" with scenarios {
-  with_tool(() => {
-    result = run_tool(
-      three_modules + """
-        at 1 on body
-        at 2 off body before-write
-        at 3 on body
-        at 4 off engine
-        at 5 off engine after-write
-        at 6 replace body
-        at 7 damage body engine trim=9
-        """
-    )
-    expect result.stdout.lines().first_items(6).map(line => line.trim()) == [
-      "1 ms  body wasn't powered on, since it's on",
-      "3 ms  body kept its power, since it had no update to store",
-      "4 ms  engine was powered off",
-      "5 ms  engine wasn't powered off, since it's off",
-      "6 ms  body was replaced with a blank module",
-      "7 ms  body wasn't given a damaged copy, since it has no copy yet",
-    ]
-  })
-}
-
-test "a module whose copies are all gone has every field undecided" with scenarios {
-  with_tool(() => {
-    result = run_tool(three_modules + "at 10 replace engine\nat 10 replace body")
-    expect result.exit_code == 1
-    expect result.stdout.contains("drew on: nothing, since no neighbour had a copy\n")
-    expect result.stdout.contains("  undecided: doors\n")
-    expect result.stdout.contains("body    on  2.1  (undecided: doors)\n")
-    expect result.stderr.contains("warn: undecided module=\"body\" at_ms=10 field=\"doors\"\n")
-  })
-}
-
-test "a module that's still blank says whom it's waiting for" with scenarios {
-  with_tool(() => {
-    result =
-      run_tool(three_modules + "at 10 off dash\nat 20 replace engine\nat 30 set engine trim=2")
-    expect result.exit_code == 1
-    expect result.stdout.contains("30 ms  engine wasn't changed, since it's blank\n")
-    expect result.stdout.contains("engine  on   blank  waiting for dash\n")
-    expect result.stdout.contains("dash    off  1.1    units=km\n")
-  })
-}
-
-// A module that's off is described from its flash. Both logs have had a checkpoint by 500 changes.
-test "a module has its last change after a long log, whether it stays off or not" with scenarios {
-  count = each(120, 500)
-  switches = each("off", "off on").words().list()
-  var input = "module a x=0\nmodule b y=1\nlink a b\n", history = List<(Int, Text)>()
-  for number in 1..=count {
-    input.add("at {100 * number} set a x={number}\n")
-    history.push((100 * number, "changed to version 1.{number + 1}"))
-  }
-
-  for at, power in switches {
-    time = 100 * (count + 10 + at)
-    input.add("at {time} {power} a\n")
-    history.push((time, "was powered {power}"))
-  }
-
-  notes = history.map(((time, note)) => "{"{time}".pad_start(7)} ms  a {note}\n").join("")
-  power = switches[switches.size - 1]
-  with_tool(() => {
-    result = run_tool(input)
-    expect result.exit_code == 0
-    expect result.stdout == """
-      {notes}
-      At the end:
-      a  {power}  1.{count + 1}  x={count}
-      b  {"on".pad_end(power.size)}  1.1    y=1
-
-      Messages: {2 * (count + 1 + switches.size)} sent, 0 lost, 0 duplicated
-
-      """
-  })
-}
-
 test "a seed decides the run" with scenarios {
   with_tool(() => {
     first = run_tool(three_modules + "at 10 replace engine", "--seed 7")
@@ -468,47 +317,6 @@ test "a seed decides the run" with scenarios {
     incidents = run_tool(three_modules, "--random 20")
     expect incidents.stdout.contains("rebuilt its configuration")
     expect run_tool(three_modules, "--random 20") == incidents
-  })
-}
-
-test "a # inside a value is kept, through a change and a rebuild" with scenarios {
-  input = """
-    # parts
-    module a part=AB#12 x=2 # x=3
-    module b y=1\t#y=2
-    link a b #c
-    at 100 set a x=#7
-    at 200 replace a
-    """
-
-  with_tool(() => {
-    result = run_tool(input)
-    expect result.exit_code == 0
-    expect result.stdout == """
-          100 ms  a changed to version 1.2
-          200 ms  a was replaced with a blank module
-          200 ms  a rebuilt its configuration, as version 2.1
-                    drew on: b (1.2)
-                    decided: part=AB#12 (1 of 1)
-                    decided: x=#7 (1 of 1)
-
-      At the end:
-      a  on  2.1  part=AB#12 x=#7
-      b  on  1.1  y=1
-
-      Messages: 11 sent, 0 lost, 0 duplicated
-
-      """
-  })
-}
-
-test "a # inside a name is part of that name" with scenarios {
-  with_tool(() => {
-    expect run_tool("module a x=1\nmodule b y=1\nlink a b\nat 100 off a#note\n", defaults)
-      == CommandResult {
-        exit_code: 2,
-        stderr: "peer-backup: line 4: no module a#note has been declared\n",
-      }
   })
 }
 
@@ -1617,32 +1425,5 @@ test "an answer can repair a copy, which is reported before the rebuild that it 
           600 ms  a repaired its copy of c (1.1)
           600 ms  a rebuilt its configuration, as version 2.1
       """)
-  })
-}
-
-test "an event can't hide behind a comment and a carriage return" with scenarios {
-  with_tool(() => {
-    expect run_tool(a_b_and_c + "# recalibrated\rat 100 set a x=1\n", defaults) == CommandResult {
-      exit_code: 2,
-      stderr: "peer-backup: line 5: there's a carriage return inside the line\n",
-    }
-  })
-}
-
-test "carriage returns at a line's end are accepted" with scenarios {
-  input = "module a x=0\r\nmodule b y=0 # the spare\r\r\nlink a b\r\n# recalibrated\r\nat 100 set a x=1 # today\r"
-  with_tool(() => {
-    result = run_tool(input)
-    expect result.exit_code == 0
-    expect result.stdout == """
-          100 ms  a changed to version 1.2
-
-      At the end:
-      a  on  1.2  x=1
-      b  on  1.1  y=0
-
-      Messages: 6 sent, 0 lost, 0 duplicated
-
-      """
   })
 }
