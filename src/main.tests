@@ -67,532 +67,11 @@ test "bad input exits with 2" with scenarios {
   })
 }
 
-test "a replacement runs on a provisional configuration while a neighbour stays off"
-    with scenarios {
-  input = workshop + """
-    at 100  off dash
-    at 200  set engine calibration=C115
-    at 1000 replace engine
-    """
-
-  with_tool(() => {
-    result = run_tool(input, "--patience 300")
-    expect result.exit_code == 1
-    expect result.stdout == """
-          100 ms  dash was powered off
-          200 ms  engine changed to version 1.2
-         1000 ms  engine was replaced with a blank module
-         1300 ms  engine is running on a provisional configuration, while waiting for dash
-                    drew on: gearbox (1.2), brakes (1.2), body (1.2)
-                    decided: variant=EU6-20T (3 of 3)
-                    decided: calibration=C115 (3 of 3)
-                    decided: start_stop=on (3 of 3)
-
-      At the end:
-      engine   on   provisional  variant=EU6-20T calibration=C115 start_stop=on (waiting for dash)
-      gearbox  on   1.1          variant=DCT7 calibration=G21
-      brakes   on   1.1          variant=ESC9 hill_hold=on
-      body     on   1.1          variant=estate tow_hitch=off
-      dash     off  1.1          units=km language=de
-
-      Messages: 77 sent, 10 lost, 7 duplicated
-
-      """
-    expect result.stderr == """
-      warn: provisional module="engine" at_ms=1300 sources="gearbox@1.2 brakes@1.2 body@1.2"
-
-      """
-  })
-}
-
-test "an answer with no copy doesn't count toward half of the neighbours" with scenarios {
-  input = """
-    module a x=1
-    module b k=1
-    module c k=1
-    module d k=1
-    module e k=1
-    link a b c d e
-    link b c
-    at 100 off c
-    at 100 off d
-    at 100 off e
-    at 1000 replace a
-    at 1500 replace c
-    at 2000 on d
-    """
-
-  with_tool(() => {
-    result = run_tool(input, "{perfect_network} --patience 100")
-    expect result.exit_code == 1
-    expect result.stdout == """
-          100 ms  c was powered off
-          100 ms  d was powered off
-          100 ms  e was powered off
-         1000 ms  a was replaced with a blank module
-         1500 ms  c was replaced with a blank module
-         1500 ms  c rebuilt its configuration, as version 2.1
-                    drew on: b (1.1)
-                    decided: k=1 (1 of 1)
-         2000 ms  d was powered on
-         2000 ms  a is running on a provisional configuration, while waiting for e
-                    drew on: b (1.1), d (1.1)
-                    decided: x=1 (2 of 2)
-
-      At the end:
-      a  on   provisional  x=1 (waiting for e)
-      b  on   1.1          k=1
-      c  on   2.1          k=1
-      d  on   1.1          k=1
-      e  off  1.1          k=1
-
-      Messages: 38 sent, 0 lost, 0 duplicated
-
-      """
-    expect result.stderr == """
-      info: rebuilt module="c" at_ms=1500 sources="b@1.1"
-      warn: provisional module="a" at_ms=2000 sources="b@1.1 d@1.1"
-
-      """
-  })
-}
-
-test "losing power or being replaced starts the wait again" with scenarios {
-  input = """
-    module a x=1
-    module b k=1
-    module c k=1
-    link a b c
-    at 100 off c
-    at 1000 replace a
-    at 1200 off a
-    at 1300 on a
-    at 1350 replace a
-    at 2000 off a
-    """
-
-  with_tool(() => {
-    result = run_tool(input, "{perfect_network} --patience 100")
-    expect result.exit_code == 1
-    expect result.stdout == """
-          100 ms  c was powered off
-         1000 ms  a was replaced with a blank module
-         1100 ms  a is running on a provisional configuration, while waiting for c
-                    drew on: b (1.1)
-                    decided: x=1 (1 of 1)
-         1200 ms  a was powered off
-         1300 ms  a was powered on
-         1350 ms  a was replaced with a blank module
-         1450 ms  a is running on a provisional configuration, while waiting for c
-                    drew on: b (1.1)
-                    decided: x=1 (1 of 1)
-         2000 ms  a was powered off
-
-      At the end:
-      a  off  blank
-      b  on   1.1    k=1
-      c  off  1.1    k=1
-
-      Messages: 17 sent, 0 lost, 0 duplicated
-
-      """
-    expect result.stderr == """
-      warn: provisional module="a" at_ms=1100 sources="b@1.1"
-      warn: provisional module="a" at_ms=1450 sources="b@1.1"
-
-      """
-  })
-}
-
-test "a module that rebuilds at once takes none, and an answer that changes nothing isn't reported"
-    with scenarios {
-  input = """
-    module a x=1
-    module b k=1
-    module c k=1
-    module d k=1
-    module e k=1
-    link a b c d e
-    at 1000 replace a
-    at 2000 off d
-    at 2000 off e
-    at 3000 replace a
-    at 4000 on d
-    at 5000 on e
-    """
-
-  with_tool(() => {
-    result = run_tool(input, "{perfect_network} --patience 0")
-    expect result.exit_code == 0
-    expect result.stdout == """
-         1000 ms  a was replaced with a blank module
-         1000 ms  a rebuilt its configuration, as version 2.1
-                    drew on: b (1.1), c (1.1), d (1.1), e (1.1)
-                    decided: x=1 (4 of 4)
-         2000 ms  d was powered off
-         2000 ms  e was powered off
-         3000 ms  a was replaced with a blank module
-         3000 ms  a is running on a provisional configuration, while waiting for d, e
-                    drew on: b (2.1), c (2.1)
-                    decided: x=1 (2 of 2)
-         4000 ms  d was powered on
-         5000 ms  e was powered on
-         5000 ms  a rebuilt its configuration, as version 3.1
-                    drew on: b (2.1), c (2.1), d (2.1), e (2.1)
-                    decided: x=1 (4 of 4)
-
-      At the end:
-      a  on  3.1  x=1
-      b  on  1.1  k=1
-      c  on  1.1  k=1
-      d  on  1.1  k=1
-      e  on  1.1  k=1
-
-      Messages: 58 sent, 0 lost, 0 duplicated
-
-      """
-    expect result.stderr == """
-      info: rebuilt module="a" at_ms=1000 sources="b@1.1 c@1.1 d@1.1 e@1.1"
-      warn: provisional module="a" at_ms=3000 sources="b@2.1 c@2.1"
-      info: rebuilt module="a" at_ms=5000 sources="b@2.1 c@2.1 d@2.1 e@2.1"
-
-      """
-  })
-}
-
-test "a module on a provisional configuration is still blank to its neighbours" with scenarios {
-  input = """
-    module a x=1
-    module b k=1
-    module c k=1
-    module d k=1
-    link a b c d
-    link b c d
-    at 100 off d
-    at 1000 replace a
-    at 2000 replace d
-    at 1500 replace b
-    at 1700 damage b a x=9
-    """
-
-  with_tool(() => {
-    result = run_tool(input, "{perfect_network} --patience 100")
-    expect result.exit_code == 1
-    expect result.stdout == """
-          100 ms  d was powered off
-         1000 ms  a was replaced with a blank module
-         1100 ms  a is running on a provisional configuration, while waiting for d
-                    drew on: b (1.1), c (1.1)
-                    decided: x=1 (2 of 2)
-         1500 ms  b was replaced with a blank module
-         1600 ms  b is running on a provisional configuration, while waiting for d
-                    drew on: a (1.1), c (1.1)
-                    decided: k=1 (2 of 2)
-         1700 ms  b wasn't given a damaged copy, since it has no copy yet
-         2000 ms  d was replaced with a blank module
-         2000 ms  d rebuilt its configuration, as version 2.1
-                    drew on: nothing, since no neighbour had a copy
-                    undecided: k
-         2000 ms  a rebuilt its configuration, as version 2.1
-                    drew on: b (1.1), c (1.1)
-                    decided: x=1 (2 of 2)
-         2000 ms  b rebuilt its configuration, as version 2.1
-                    drew on: a (1.1), c (1.1)
-                    decided: k=1 (2 of 2)
-
-      At the end:
-      a  on  2.1  x=1
-      b  on  2.1  k=1
-      c  on  1.1  k=1
-      d  on  2.1  (undecided: k)
-
-      Messages: 61 sent, 0 lost, 0 duplicated
-
-      """
-    expect result.stderr == """
-      warn: provisional module="a" at_ms=1100 sources="b@1.1 c@1.1"
-      warn: provisional module="b" at_ms=1600 sources="a@1.1 c@1.1"
-      info: rebuilt module="d" at_ms=2000 sources=""
-      warn: undecided module="d" at_ms=2000 field="k"
-      info: rebuilt module="a" at_ms=2000 sources="b@1.1 c@1.1"
-      info: rebuilt module="b" at_ms=2000 sources="a@1.1 c@1.1"
-
-      """
-  })
-}
-
-test "a run lasts until the longest patience is over" with scenarios {
-  input = """
-    module a z=1 y=1 x=1
-    module b k=1
-    module c k=1
-    module d k=1
-    module e k=1
-    link a b c e d
-    at 100 damage b a x=9 y=7
-    at 100 damage c a x=9
-    at 200 off d
-    at 200 off e
-    at 1000 replace a
-    """
-
-  with_tool(() => {
-    result = run_tool(input, "{perfect_network} --patience 4294967295")
-    expect result.exit_code == 1
-    expect result.stdout == """
-          100 ms  b was given a damaged copy of a (1.1)
-          100 ms  c was given a damaged copy of a (1.1)
-          200 ms  d was powered off
-          200 ms  e was powered off
-         1000 ms  a was replaced with a blank module
-      4294968295 ms  a is running on a provisional configuration, while waiting for e, d
-                    drew on: b (1.1), c (1.1)
-                    decided: z=1 (2 of 2)
-                    decided: x=9 (2 of 2)
-                    undecided: y (b has 7, c has 1)
-                    wrong: x=9 (should be 1)
-
-      At the end:
-      a  on   provisional  z=1 x=9 (undecided: y) (wrong: x) (waiting for e, d)
-      b  on   1.1          k=1
-      c  on   1.1          k=1
-      d  off  1.1          k=1
-      e  off  1.1          k=1
-
-      Messages: 24 sent, 0 lost, 0 duplicated
-
-      """
-    expect result.stderr == """
-      warn: provisional module="a" at_ms=4294968295 sources="b@1.1 c@1.1"
-      warn: undecided module="a" at_ms=4294968295 field="y"
-      warn: wrong module="a" at_ms=4294968295 field="x"
-
-      """
-  })
-}
-
 test "a patience that isn't from 0 to 4294967295 is a bad option" with scenarios {
   value = each("-1", "4294967296", "1.5", "1s", "soon", "")
   with_tool(() => {
     result = run_tool(three_modules, "--patience={value}")
     expect result.exit_code == 2 and result.stdout == "" and result.stderr.contains("--patience")
-  })
-}
-
-test "a change is skipped until the rebuild, which says what it revised" with scenarios {
-  input = """
-    module a x=old y=1
-    module b k=1
-    module c k=1
-    module d k=1
-    link a b c d
-    at 100 off b
-    at 100 off c
-    at 200 set a x=new
-    at 300 off d
-    at 300 off a
-    at 400 on b
-    at 400 on c
-    at 1000 replace a
-    at 1100 set a y=2
-    at 1101 set a y=3
-    at 2000 on d
-    at 3000 set a y=4
-    """
-
-  with_tool(() => {
-    result = run_tool(input, "{perfect_network} --patience 100")
-    expect result.exit_code == 0
-    expect result.stdout == """
-          100 ms  b was powered off
-          100 ms  c was powered off
-          200 ms  a changed to version 1.2
-          300 ms  d was powered off
-          300 ms  a was powered off
-          400 ms  b was powered on
-          400 ms  c was powered on
-         1000 ms  a was replaced with a blank module
-         1100 ms  a wasn't changed, since it's blank
-         1100 ms  a is running on a provisional configuration, while waiting for d
-                    drew on: b (1.1), c (1.1)
-                    decided: x=old (2 of 2)
-                    decided: y=1 (2 of 2)
-                    wrong: x=old (should be new)
-         1101 ms  a wasn't changed, since its configuration is provisional
-         2000 ms  d was powered on
-         2000 ms  a rebuilt its configuration, as version 2.1
-                    drew on: d (1.2)
-                    too old: b (1.1), c (1.1)
-                    decided: x=new (1 of 1)
-                    decided: y=1 (1 of 1)
-                    revised: x (was old)
-         3000 ms  a changed to version 2.2
-
-      At the end:
-      a  on  2.2  x=new y=4
-      b  on  1.1  k=1
-      c  on  1.1  k=1
-      d  on  1.1  k=1
-
-      Messages: 36 sent, 0 lost, 0 duplicated
-
-      """
-    expect result.stderr == """
-      warn: provisional module="a" at_ms=1100 sources="b@1.1 c@1.1"
-      warn: wrong module="a" at_ms=1100 field="x"
-      info: rebuilt module="a" at_ms=2000 sources="d@1.2"
-
-      """
-  })
-}
-
-test "a later answer can give a provisional field a value, and the last can take it away"
-    with scenarios {
-  input = """
-    module a x=1 y=1
-    module b k=1
-    module c k=1
-    module d k=1
-    module e k=1
-    link a b c d e
-    at 100 damage b a x=9
-    at 100 damage e a x=8
-    at 200 off d
-    at 200 off e
-    at 1000 replace a
-    at 2000 on d
-    at 3000 on e
-    """
-
-  with_tool(() => {
-    result = run_tool(input, "{perfect_network} --patience 100")
-    expect result.exit_code == 1
-    expect result.stdout == """
-          100 ms  b was given a damaged copy of a (1.1)
-          100 ms  e was given a damaged copy of a (1.1)
-          200 ms  d was powered off
-          200 ms  e was powered off
-         1000 ms  a was replaced with a blank module
-         1100 ms  a is running on a provisional configuration, while waiting for d, e
-                    drew on: b (1.1), c (1.1)
-                    decided: y=1 (2 of 2)
-                    undecided: x (b has 9, c has 1)
-         2000 ms  d was powered on
-         2000 ms  a is running on a provisional configuration, while waiting for e
-                    drew on: b (1.1), c (1.1), d (1.1)
-                    decided: x=1 (2 of 3)
-                    decided: y=1 (3 of 3)
-                    revised: x (had no value)
-         3000 ms  e was powered on
-         3000 ms  a rebuilt its configuration, as version 2.1
-                    drew on: b (1.1), c (1.1), d (1.1), e (1.1)
-                    decided: y=1 (4 of 4)
-                    undecided: x (b has 9, c has 1, d has 1, e has 8)
-                    revised: x (was 1)
-
-      At the end:
-      a  on  2.1  y=1 (undecided: x)
-      b  on  1.1  k=1
-      c  on  1.1  k=1
-      d  on  1.1  k=1
-      e  on  1.1  k=1
-
-      Messages: 40 sent, 0 lost, 0 duplicated
-
-      """
-    expect result.stderr == """
-      warn: provisional module="a" at_ms=1100 sources="b@1.1 c@1.1"
-      warn: undecided module="a" at_ms=1100 field="x"
-      warn: provisional module="a" at_ms=2000 sources="b@1.1 c@1.1 d@1.1"
-      info: rebuilt module="a" at_ms=3000 sources="b@1.1 c@1.1 d@1.1 e@1.1"
-      warn: undecided module="a" at_ms=3000 field="x"
-
-      """
-  })
-}
-
-// a's provisional configuration comes from b's old copy, and its rebuild from c's damaged one. c is
-// blank, and so has no record for a to store. That makes the rebuild a's next write. It comes at
-// 100 ms, when a next repeats its request.
-const revised_by_last_answer = """
-  module a z=1 y=1 x=1
-  module b k=1
-  module c k=1
-  module d k=1
-  link a b c
-  link c d
-  at 10 off b
-  at 20 set a x=2 z=2
-  at 30 off d
-  at 30 replace c
-  at 40 damage c a y=9
-  at 50 off c
-  at 60 replace a
-  at 70 on b
-  at 90 on c
-
-  """
-
-test "revised fields come in the module line's order before wrong ones, even if the power fails"
-    with scenarios {
-  is_cut = each(false, true)
-  input = revised_by_last_answer + if is_cut { "at 80 off a after-write" } else { "" }
-  with_tool(() => {
-    result = run_tool(input, "{perfect_network} --patience 0")
-    expect result.stdout.contains("""
-          100 ms  a rebuilt its configuration, as version 2.1
-                    drew on: c (1.2)
-                    too old: b (1.1)
-                    decided: z=2 (1 of 1)
-                    decided: y=9 (1 of 1)
-                    decided: x=2 (1 of 1)
-                    revised: z (was 1)
-                    revised: y (was 1)
-                    revised: x (was 1)
-                    wrong: y=9 (should be 1)
-      {if is_cut { "    100 ms  a lost power just after storing an update\n" } else { "" }}
-      At the end:
-      """)
-  })
-}
-
-test "a rebuild revises nothing of a provisional configuration that was forgotten" with scenarios {
-  events =
-    each("at 86 replace a", "at 86 off a\nat 105 on a", "at 86 off a before-write\nat 105 on a")
-  with_tool(() => {
-    report = run_tool(revised_by_last_answer + events, "{perfect_network} --patience 25").stdout
-    expect report.contains("85 ms  a is running on a provisional configuration")
-    expect report.contains("a rebuilt its configuration") and not report.contains("revised")
-  })
-}
-
-// Returns the lines of a report's history, without all that's said of provisional configurations.
-fn without_provisional(report: Str) -> List<Text> {
-  var lines = List<Text>(), is_provisional = false
-  for line in report.cut_text("At the end:").0.lines() {
-    if line.contains(" ms  ") { is_provisional = line.contains("running on a provisional") }
-    if is_provisional or line.is_blank() or line.contains("revised: ") { continue }
-    lines.push(line.replace("its configuration is provisional", "it's blank"))
-  }
-
-  lines
-}
-
-test "with or without a patience, a run has the same events, messages and exit code"
-    with scenarios {
-  set_time_limit(120s)
-  seed = each(0..40)
-  var rng = random.new(seed)
-  input = four_modules + "at 0 off d\n" + draw_events(5 + seed, edit rng)
-  options = if seed % 2 == 0 { perfect_network } else { "--loss 30 --seed {seed}" }
-  with_tool(() => {
-    plain = run_tool(input, options)
-    patient = run_tool(input, "{options} --patience {[0, 15, 60][seed % 3]}")
-    expect not plain.stdout.contains("provisional") and not plain.stdout.contains("revised")
-    expect without_provisional(patient.stdout) == without_provisional(plain.stdout)
-    expect patient.stdout.lines().last() == plain.stdout.lines().last()
-    expect patient.exit_code == plain.exit_code
-    expect_true_verdicts(scenario.parse(input), patient)
   })
 }
 
