@@ -1,7 +1,7 @@
 // What the command reports of events that can't happen, and of a module that's powered off.
 import server/scenarios
 import ../main { run_tool, with_tool }
-import ./vehicles { three_modules }
+import ./vehicles { a_b_and_c, three_modules }
 
 test "an event that's skipped or called off is reported with the reason" with scenarios {
   with_tool(() => {
@@ -24,6 +24,39 @@ test "an event that's skipped or called off is reported with the reason" with sc
       "6 ms  body was replaced with a blank module",
       "7 ms  body wasn't given a damaged copy, since it has no copy yet",
     ]
+  })
+}
+
+test "a module that's off can't be cut or damaged, and holds up a rebuild" with scenarios {
+  events = """
+    at 100 on b
+    at 200 off b before-write
+    at 300 on b
+    at 400 off c
+    at 500 off c after-write
+    at 600 damage c a x=bad
+    at 700 replace a
+    """
+
+  with_tool(() => {
+    result = run_tool(a_b_and_c + events)
+    expect result.exit_code == 1
+    expect result.stdout == """
+          100 ms  b wasn't powered on, since it's on
+          300 ms  b kept its power, since it had no update to store
+          400 ms  c was powered off
+          500 ms  c wasn't powered off, since it's off
+          600 ms  c wasn't given a damaged copy, since it's off
+          700 ms  a was replaced with a blank module
+
+      At the end:
+      a  on   blank  waiting for c
+      b  on   1.1    y=0
+      c  off  1.1    y=0
+
+      Messages: 11 sent, 0 lost, 0 duplicated
+
+      """
   })
 }
 

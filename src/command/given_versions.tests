@@ -4,7 +4,7 @@ import server/scenarios { CommandResult }
 import ../main { defaults, draw_events, perfect_network, run_tool, with_tool }
 import ../samples { draw_version }
 import ../scenario
-import ./vehicles { four_modules, three_modules, workshop }
+import ./vehicles { a_b_and_c, four_modules, three_modules, workshop }
 import ./verdict_model { expect_true_verdicts }
 import ./version_model { expect_true_versions }
 
@@ -188,6 +188,45 @@ test "a rebuild is above a version of a later generation, and so replaces its co
     expect result.stdout.contains("rebuilt its configuration, as version {generation + 1}.1\n")
     expect result.stdout.contains("drew on: body ({generation + 1}.2), dash ({generation + 1}.2)\n")
     expect result.stdout.contains("engine  on  {generation + 2}.1  variant=EU trim=3\n")
+  })
+}
+
+test "changes and replacements count on past the largest version that a line can give"
+    with scenarios {
+  events = """
+    at 100 set a as 3.7 x=1
+    at 200 off a
+    at 300 replace a
+    at 400 set a as 4294967295.4294967295 x=2
+    at 500 set a x=3
+    at 600 replace a
+    """
+
+  with_tool(() => {
+    result = run_tool(a_b_and_c + events)
+    expect result.exit_code == 0
+    expect result.stdout == """
+          100 ms  a changed to version 3.7
+          200 ms  a was powered off
+          300 ms  a was replaced with a blank module
+          300 ms  a rebuilt its configuration, as version 4.1
+                    drew on: b (3.7), c (3.7)
+                    decided: x=1 (2 of 2)
+          400 ms  a changed to version 4294967295.4294967295
+          500 ms  a changed to version 4294967295.4294967296
+          600 ms  a was replaced with a blank module
+          600 ms  a rebuilt its configuration, as version 4294967296.1
+                    drew on: b (4294967295.4294967296), c (4294967295.4294967296)
+                    decided: x=3 (2 of 2)
+
+      At the end:
+      a  on  4294967296.1  x=3
+      b  on  1.1           y=0
+      c  on  1.1           y=0
+
+      Messages: 40 sent, 0 lost, 0 duplicated
+
+      """
   })
 }
 

@@ -139,10 +139,27 @@ test "an answer can repair a copy, which is reported before the rebuild that it 
     """
 
   with_tool(() => {
-    expect run_tool(a_b_and_c + events).stdout.contains("""
+    result = run_tool(a_b_and_c + events)
+    expect result.exit_code == 0
+    expect result.stdout == """
+          100 ms  b was powered off
+          200 ms  a was replaced with a blank module
+          300 ms  a was given a damaged copy of c (1.1)
+          400 ms  a was powered off
+          500 ms  b was powered on
           600 ms  a was powered on
           600 ms  a repaired its copy of c (1.1)
           600 ms  a rebuilt its configuration, as version 2.1
-      """)
+                    drew on: b (1.1), c (1.1)
+                    decided: x=0 (2 of 2)
+
+      At the end:
+      a  on  2.1  x=0
+      b  on  1.1  y=0
+      c  on  1.1  y=0
+
+      Messages: 22 sent, 0 lost, 0 duplicated
+
+      """
   })
 }

@@ -188,3 +188,79 @@ test "a rebuild revises nothing of a provisional configuration that was forgotte
     expect report.contains("a rebuilt its configuration") and not report.contains("revised")
   })
 }
+
+test "a rebuild that's cut after the write is judged, logged and listed at the end" with scenarios {
+  input = """
+    module a z=1 y=1 x=1
+    module b k=1
+    module c k=1
+    module d k=1
+    link a b c
+    link c d
+    at 100 off b
+    at 200 set a x=2 z=2
+    at 300 off d
+    at 300 replace c
+    at 400 damage c a y=9
+    at 500 off c
+    at 600 replace a
+    at 700 on b
+    at 800 off a after-write
+    at 900 on c
+    """
+
+  with_tool(() => {
+    result = run_tool(input, "{perfect_network} --patience 0")
+    expect result.exit_code == 1
+    expect result.stdout == """
+          100 ms  b was powered off
+          200 ms  a changed to version 1.2
+          300 ms  d was powered off
+          300 ms  c was replaced with a blank module
+          300 ms  c is running on a provisional configuration, while waiting for d
+                    drew on: a (1.1)
+                    decided: k=1 (1 of 1)
+          400 ms  c was given a damaged copy of a (1.2)
+          500 ms  c was powered off
+          600 ms  a was replaced with a blank module
+          700 ms  b was powered on
+          700 ms  a is running on a provisional configuration, while waiting for c
+                    drew on: b (1.1)
+                    decided: z=1 (1 of 1)
+                    decided: y=1 (1 of 1)
+                    decided: x=1 (1 of 1)
+                    wrong: z=1 (should be 2)
+                    wrong: x=1 (should be 2)
+          900 ms  c was powered on
+          910 ms  a rebuilt its configuration, as version 2.1
+                    drew on: c (1.2)
+                    too old: b (1.1)
+                    decided: z=2 (1 of 1)
+                    decided: y=9 (1 of 1)
+                    decided: x=2 (1 of 1)
+                    revised: z (was 1)
+                    revised: y (was 1)
+                    revised: x (was 1)
+                    wrong: y=9 (should be 1)
+          910 ms  a lost power just after storing an update
+
+      At the end:
+      a  off  2.1    z=2 y=9 x=2 (wrong: y)
+      b  on   1.1    k=1
+      c  on   blank  waiting for d
+      d  off  1.1    k=1
+
+      Messages: 26 sent, 0 lost, 0 duplicated
+
+      """
+    expect result.stderr == """
+      warn: provisional module="c" at_ms=300 sources="a@1.1"
+      warn: provisional module="a" at_ms=700 sources="b@1.1"
+      warn: wrong module="a" at_ms=700 field="z"
+      warn: wrong module="a" at_ms=700 field="x"
+      info: rebuilt module="a" at_ms=910 sources="c@1.2"
+      warn: wrong module="a" at_ms=910 field="y"
+
+      """
+  })
+}

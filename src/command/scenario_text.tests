@@ -1,6 +1,6 @@
 // How the command reads comments and line endings.
-import server/scenarios { CommandResult }
-import ../main { defaults, run_tool, with_tool }
+import server/scenarios { CommandResult, run_command, write_file }
+import ../main { defaults, perfect_network, run_tool, with_tool }
 import ./vehicles { a_b_and_c }
 
 test "a # inside a value is kept, through a change and a rebuild" with scenarios {
@@ -66,6 +66,45 @@ test "carriage returns at a line's end are accepted" with scenarios {
       b  on  1.1  y=0
 
       Messages: 6 sent, 0 lost, 0 duplicated
+
+      """
+  })
+}
+
+test "only a line feed ends a comment" with scenarios {
+  comment = "# A comment runs to the line feed."
+    + each("\u{2028}at 50 off a\u{c}at 60 off b", "\u{85}at 50 off a\u{b}at 60 off b")
+  events = """
+    at 100 off b after-write
+    at 200 damage b a x=bad
+    at 300 on b
+    at 400 replace a
+    """
+
+  with_tool(() => {
+    write_file("car.txt", "{comment}\n{a_b_and_c}{events}\n")
+    result = run_command("car.txt {perfect_network}")
+    expect result.exit_code == 1
+    expect result.stdout == """
+          200 ms  b was given a damaged copy of a (1.1)
+          200 ms  b lost power just after storing an update
+          300 ms  b was powered on
+          400 ms  a was replaced with a blank module
+          400 ms  a rebuilt its configuration, as version 2.1
+                    drew on: b (1.1), c (1.1)
+                    undecided: x (b has bad, c has 0)
+
+      At the end:
+      a  on  2.1  (undecided: x)
+      b  on  1.1  y=0
+      c  on  1.1  y=0
+
+      Messages: 20 sent, 0 lost, 0 duplicated
+
+      """
+    expect result.stderr == """
+      info: rebuilt module="a" at_ms=400 sources="b@1.1 c@1.1"
+      warn: undecided module="a" at_ms=400 field="x"
 
       """
   })
