@@ -1,6 +1,5 @@
 // Runs the real main on a simulated machine, and tests its options and its bad input. The other
 // tests of the whole command are in command/, with a file for each subject.
-import random
 import server/scenarios { CommandResult, run_command }
 import ./command/vehicles { a_b_and_c, three_modules }
 
@@ -12,29 +11,6 @@ pub fn with_tool(scene: fn()) { scenarios.run(main, autostart: false, scene) }
 // Runs the command on a scenario. It has to be called inside `with_tool`.
 pub fn run_tool(input: Str, options: Str = perfect_network) -> CommandResult {
   run_command("- {options}", input: input)
-}
-
-// With so few values, a change or damage often happens to put a wrong one right.
-pub fn draw_events(count: Int, edit rng: random.Rng) -> Text {
-  var text = "", time = 0
-  for _ in 0..count {
-    time += rng.between(1, 40)
-    name = ["a", "a", "b", "d"][rng.below(4)]
-    neighbour = if name == "a" { ["b", "c", "d"][rng.below(3)] } else { "a" }
-    values = ["x={rng.below(3)}", "y={rng.below(3)} z={rng.below(3)}"][rng.below(2)]
-    action = match rng.below(12) {
-      0..=2 => "set {name} {values}"
-      3..=4 => "damage {neighbour} {name} {values}"
-      5..=6 => "replace {name}"
-      7 => "off {name} {["", "before-write", "after-write"][rng.below(3)]}"
-      8 => "off {name} after-write"
-      else => "on {name}"
-    }
-
-    text.add("at {time} {action}\n")
-  }
-
-  text
 }
 
 test "a seed decides the run" with scenarios {

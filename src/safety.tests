@@ -1,10 +1,12 @@
 // Checks the rules in NOTES.md at every step of random runs. The checks go by what can be seen from
 // outside a module: the acknowledgments on the network, and the records that it holds.
+import io
 import random
 import sim
 import system { FakeDisk, FakeLog }
 import ./flash_log
 import ./network { Conditions }
+import ./node { Message }
 import ./random_events
 import ./records { Record, Version }
 import ./samples { draw_version }
@@ -344,4 +346,46 @@ fn damaged_vehicle(seed: Int) -> Vehicle {
 test "no copy changes under its version without a line in the report" {
   set_time_limit(120s)
   expect expect_repairs_reported(damaged_vehicle(each(0..24))) > 0
+}
+
+// Returns the kind of the message, if it would repair the receiver's copy of its sender.
+fn kind_of_repair(car: Vehicle, message: Message) -> Text? {
+  receiver = try car.boards[message.to].node()
+  (kind, sent) = match message.body {
+    :update(record) => ("update", record)
+    :offer(offer) if offer.generation == receiver.part.generation => ("offer", try offer.own_record)
+    :offer(_) | :ack(_) | :request(_) => return none
+  }
+
+  held = try receiver.store.held.get(message.from)
+  if held.version == sent.version and held != sent { kind } else { none }
+}
+
+// Returns the kind of each message that arrives to repair a copy, and any cut that it meets.
+fn repair_cases_met(take car: Vehicle) -> List<Text> {
+  var met = List<Text>()
+  loop {
+    next = copy car.network.in_flight().min_by(sent => (sent.arrival, sent.number))
+    kind = if next is some(sent) { kind_of_repair(car, sent.message) } else { none }
+    seen = car.history.size
+    if not car.step() { return met }
+    (some(sent), some(how)) = (next, kind) else continue
+    if car.network.in_flight().count(other => other == sent) > 0 { continue }
+    met.push(how)
+    for note in car.history[seen..] {
+      if note.outcome is :lost_power(point) { met.push("cut {point.name}") }
+    }
+  }
+}
+
+test "the damaged runs meet repairs by an update and by an offer, and cuts during them" {
+  run_as_written()
+  set_time_limit(120s)
+  var met = List<Text>()
+  for seed in 0..24 {
+    met.extend(repair_cases_met(damaged_vehicle(seed)))
+    io.remove_tree("car")
+  }
+
+  expect Set.of(met) == Set.of(["update", "offer", "cut before_write", "cut after_write"])
 }

@@ -1,10 +1,9 @@
 // What the command does with a change that gives its version.
-import random
 import server/scenarios { CommandResult }
-import ../main { defaults, draw_events, perfect_network, run_tool, with_tool }
-import ../samples { draw_version }
+import ../main { defaults, perfect_network, run_tool, with_tool }
 import ../scenario
-import ./vehicles { a_b_and_c, four_modules, three_modules, workshop }
+import ./drawn_runs { network_for, versioned_scenario, versioned_seeds }
+import ./vehicles { a_b_and_c, three_modules, workshop }
 import ./verdict_model { expect_true_verdicts }
 import ./version_model { expect_true_versions }
 
@@ -274,17 +273,10 @@ test "a bad version, or one with no value after it, exits with 2" with scenarios
 test "versions and right values are as in the plain models, whatever versions the changes give"
     with scenarios {
   set_time_limit(120s)
-  seed = each(0..60)
-  var rng = random.new(seed), input = copy four_modules
-  for line in draw_events(10 + seed / 2, edit rng).lines() {
-    var words = line.words().map(word => copy word)
-    if words[2] == "set" and rng.chance(0.75) { words.insert(4, "as {draw_version(edit rng)}") }
-    input.add("{words.join(" ")}\n")
-  }
-
-  options = if seed % 2 == 0 { perfect_network } else { "--loss 30 --seed {seed}" }
+  seed = each(0..versioned_seeds)
+  input = versioned_scenario(seed)
   with_tool(() => {
-    result = run_tool(input, options)
+    result = run_tool(input, network_for(seed))
     expect_true_versions(scenario.parse(input), result.stdout)
     expect_true_verdicts(scenario.parse(input), result)
   })

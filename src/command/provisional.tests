@@ -1,9 +1,9 @@
 // When the command has a module take a provisional configuration, and what that leaves alone.
-import random
 import server/scenarios
-import ../main { draw_events, perfect_network, run_tool, with_tool }
+import ../main { perfect_network, run_tool, with_tool }
 import ../scenario
-import ./vehicles { four_modules, workshop }
+import ./drawn_runs { network_for, patience_for, patient_scenario, patient_seeds }
+import ./vehicles { workshop }
 import ./verdict_model { expect_true_verdicts }
 
 test "a replacement runs on a provisional configuration while a neighbour stays off"
@@ -325,13 +325,12 @@ fn without_provisional(report: Str) -> List<Text> {
 test "with or without a patience, a run has the same events, messages and exit code"
     with scenarios {
   set_time_limit(120s)
-  seed = each(0..40)
-  var rng = random.new(seed)
-  input = four_modules + "at 0 off d\n" + draw_events(5 + seed, edit rng)
-  options = if seed % 2 == 0 { perfect_network } else { "--loss 30 --seed {seed}" }
+  seed = each(0..patient_seeds)
+  input = patient_scenario(seed)
+  options = network_for(seed)
   with_tool(() => {
     plain = run_tool(input, options)
-    patient = run_tool(input, "{options} --patience {[0, 15, 60][seed % 3]}")
+    patient = run_tool(input, "{options} --patience {patience_for(seed)}")
     expect not plain.stdout.contains("provisional") and not plain.stdout.contains("revised")
     expect without_provisional(patient.stdout) == without_provisional(plain.stdout)
     expect patient.stdout.lines().last() == plain.stdout.lines().last()

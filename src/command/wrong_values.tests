@@ -1,9 +1,10 @@
 // Which values the command calls wrong, and how they decide the exit code.
 import random
 import server/scenarios
-import ../main { draw_events, perfect_network, run_tool, with_tool }
+import ../main { run_tool, with_tool }
 import ../random_events
 import ../scenario { Scenario }
+import ./drawn_runs { network_for, plain_scenario, plain_seeds }
 import ./vehicles { four_modules }
 import ./verdict_model { expect_true_verdicts }
 
@@ -260,11 +261,9 @@ test "a wrong value doesn't count at the end once a change has made it right" wi
 test "just the values that aren't right are called wrong, and exit 0 means that all are right"
     with scenarios {
   set_time_limit(120s)
-  seed = each(0..100)
-  var rng = random.new(seed)
-  input = four_modules + draw_events(1 + seed / 2, edit rng)
-  options = if seed % 2 == 0 { perfect_network } else { "--loss 30 --seed {seed}" }
-  with_tool(() => expect_true_verdicts(scenario.parse(input), run_tool(input, options)))
+  seed = each(0..plain_seeds)
+  input = plain_scenario(seed)
+  with_tool(() => expect_true_verdicts(scenario.parse(input), run_tool(input, network_for(seed))))
 }
 
 test "the changes that --random makes give right values too" with scenarios {
