@@ -2,6 +2,7 @@
 import io
 import random
 import system { FakeDisk, FakeLog }
+import ./drawn_events { Mix, draw_events, weighted }
 import ./network { Conditions, InFlight }
 import ./records { Record }
 import ./revisions { RevisedField }
@@ -27,31 +28,26 @@ const design = """
 
   """
 
-// Modules often stay off for good, and many events share a millisecond. With so few values, damaged
-// copies often agree.
+// Modules often stay off for good, and many events share a millisecond.
+const mix = Mix {
+  names: ["a", "a", "a", "b", "b", "c", "d", "e"],
+  incidents: weighted([
+    (:set, 4),
+    (:damage_copy, 12),
+    (:replace, 6),
+    (:neighbour_off, 6),
+    (:cut_before_write, 1),
+    (:cut_after_write, 1),
+    (:on, 4),
+    (:neighbour_on, 6),
+  ]),
+  gaps: [0, 10, 20, 30],
+  max_fields: 2,
+}
+
 fn draw_plan(seed: Int) -> Scenario {
-  modules = scenario.parse(design).modules
-  var rng = random.stream(seed, 1), text = copy design, time = 0
-  for _ in 0..60 {
-    time += 10 * rng.below(4)
-    name = ["a", "a", "a", "b", "b", "c", "d", "e"][rng.below(8)]
-    neighbours = modules[name].neighbours.keys()
-    neighbour = neighbours[rng.below(neighbours.size)]
-    value = "{["x", "y"][rng.below(2)]}={rng.below(3)}"
-    action = match rng.below(16) {
-      0..=1 => "set {name} {value}"
-      2..=4 => "damage {neighbour} {name} {value}"
-      5..=7 => "replace {name}"
-      8..=9 => "off {neighbour}"
-      10 => "off {name} {["before-write", "after-write"][rng.below(2)]}"
-      11..=12 => "on {name}"
-      else => "on {neighbour}"
-    }
-
-    text.add("at {time} {action}\n")
-  }
-
-  scenario.parse(text)
+  var rng = random.stream(seed, 1)
+  scenario.parse(design + draw_events(design, mix, 60, edit rng))
 }
 
 const networks = [

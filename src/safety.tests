@@ -4,6 +4,7 @@ import io
 import random
 import sim
 import system { FakeDisk, FakeLog }
+import ./drawn_events { Mix, draw_events, weighted }
 import ./flash_log
 import ./network { Conditions }
 import ./node { Message }
@@ -322,25 +323,24 @@ fn expect_repairs_reported(take car: Vehicle) -> Int {
 }
 
 // Modules are often powered on or replaced, and so send or offer a record whose copy is damaged.
+const damaging_mix = Mix {
+  names: ["engine", "body", "dash"],
+  incidents: weighted([
+    (:set, 1),
+    (:damage_copy, 10),
+    (:replace, 2),
+    (:cut_before_write, 2),
+    (:cut_after_write, 2),
+    (:restart, 4),
+    (:on, 6),
+  ]),
+  gaps: List.filled_by(15, gap => gap),
+}
+
 fn damaged_vehicle(seed: Int) -> Vehicle {
-  var rng = random.stream(seed, 1), text = "{design}\n", time = 0
-  for _ in 0..80 {
-    time += rng.below(15)
-    name = ["engine", "body", "dash"][rng.below(3)]
-    action = match rng.below(12) {
-      0..=2 => "damage {if name == "engine" { "brakes" } else { name }} engine trim={rng.below(3)}"
-      3 => "damage engine body doors={rng.below(3)}"
-      4 => "set engine trim={rng.below(3)}"
-      5 => "replace {name}"
-      6 => "off {name} {["before-write", "after-write"][rng.below(2)]}"
-      7..=8 => "off {name}\nat {time} on {name}"
-      else => "on {name}"
-    }
-
-    text.add("at {time} {action}\n")
-  }
-
-  Vehicle.new(scenario.parse(text), bad_network, seed, "car")
+  var rng = random.stream(seed, 1)
+  events = draw_events(design, damaging_mix, 80, edit rng)
+  Vehicle.new(scenario.parse("{design}\n{events}"), bad_network, seed, "car")
 }
 
 test "no copy changes under its version without a line in the report" {

@@ -1,35 +1,28 @@
 // Random runs of the whole command, and the hard cases that they have to meet to be worth checking.
 import random
 import server/scenarios { CommandResult }
+import ../drawn_events { Mix, draw_events, weighted }
 import ../main { perfect_network, run_tool, with_tool }
-import ../samples { draw_version }
 import ./vehicles { four_modules }
 
 pub const plain_seeds = 100
 pub const versioned_seeds = 60
 pub const patient_seeds = 40
 
-// With so few values, a change or damage often happens to put a wrong one right.
-fn draw_events(count: Int, edit rng: random.Rng) -> Text {
-  var text = "", time = 0
-  for _ in 0..count {
-    time += rng.between(1, 40)
-    name = ["a", "a", "b", "d"][rng.below(4)]
-    neighbour = if name == "a" { ["b", "c", "d"][rng.below(3)] } else { "a" }
-    values = ["x={rng.below(3)}", "y={rng.below(3)} z={rng.below(3)}"][rng.below(2)]
-    action = match rng.below(12) {
-      0..=2 => "set {name} {values}"
-      3..=4 => "damage {neighbour} {name} {values}"
-      5..=6 => "replace {name}"
-      7 => "off {name} {["", "before-write", "after-write"][rng.below(3)]}"
-      8 => "off {name} after-write"
-      else => "on {name}"
-    }
-
-    text.add("at {time} {action}\n")
-  }
-
-  text
+// No two events share a time, which the plain models rely on.
+const mix = Mix {
+  names: ["a", "a", "b", "d"],
+  incidents: weighted([
+    (:set, 9),
+    (:damage_copy, 6),
+    (:replace, 6),
+    (:off, 1),
+    (:cut_before_write, 1),
+    (:cut_after_write, 4),
+    (:on, 9),
+  ]),
+  gaps: List.filled_by(40, gap => gap + 1),
+  max_fields: 2,
 }
 
 // Every other run has a network that loses and delays messages.
@@ -41,25 +34,20 @@ pub fn patience_for(seed: Int) -> Int { [0, 15, 60][seed % 3] }
 
 pub fn plain_scenario(seed: Int) -> Text {
   var rng = random.new(seed)
-  four_modules + draw_events(1 + seed / 2, edit rng)
+  four_modules + draw_events(four_modules, mix, 1 + seed / 2, edit rng)
 }
 
 // Most of the changes give their version.
 pub fn versioned_scenario(seed: Int) -> Text {
-  var rng = random.new(seed), input = copy four_modules
-  for line in draw_events(10 + seed / 2, edit rng).lines() {
-    var words = line.words().map(word => copy word)
-    if words[2] == "set" and rng.chance(0.75) { words.insert(4, "as {draw_version(edit rng)}") }
-    input.add("{words.join(" ")}\n")
-  }
-
-  input
+  var rng = random.new(seed)
+  versioned = Mix { ..mix, versioned_share: 0.75 }
+  four_modules + draw_events(four_modules, versioned, 10 + seed / 2, edit rng)
 }
 
 // d starts off, and so holds up a's rebuilds.
 pub fn patient_scenario(seed: Int) -> Text {
   var rng = random.new(seed)
-  four_modules + "at 0 off d\n" + draw_events(5 + seed, edit rng)
+  four_modules + "at 0 off d\n" + draw_events(four_modules, mix, 5 + seed, edit rng)
 }
 
 // Returns the phrases that no run's report has.
