@@ -26,7 +26,8 @@ const design = """
   link body dash brakes
   """
 
-const bad_network = Conditions { loss: 25, duplicates: 25, max_delay: 40 }
+// It loses and duplicates messages too.
+const slow_network = Conditions { loss: 25, duplicates: 25, max_delay: 40 }
 
 // One module's record of another, or of itself.
 data Holding { holder: Text, owner: Text }
@@ -88,7 +89,11 @@ fn observe(car: Vehicle) {
 }
 
 // Incidents come faster than messages do, so that old messages reach new parts.
-fn busy_vehicle(seed: Int, modules: Str = design, conditions: Conditions = bad_network) -> Vehicle {
+fn busy_vehicle(
+  seed: Int,
+  modules: Str = design,
+  conditions: Conditions = slow_network,
+) -> Vehicle {
   plan = scenario.parse(modules)
   var rng = random.stream(seed, 1)
   events = random_events.generate(plan, 30, rng.between(5, 60), edit rng)
@@ -121,7 +126,7 @@ fn varied_vehicle(seed: Int) -> Vehicle {
 
   networks = [
     Conditions {},
-    bad_network,
+    slow_network,
     Conditions { loss: 60, max_delay: 10 },
     Conditions { duplicates: 100, max_delay: 200 },  // Messages outlast several incidents.
   ]
@@ -139,7 +144,7 @@ fn versioned_vehicle(seed: Int) -> Vehicle {
     }
   }
 
-  Vehicle.new(plan, bad_network, seed, "car")
+  Vehicle.new(plan, slow_network, seed, "car")
 }
 
 fn expect_word_kept(take car: Vehicle) {
@@ -170,7 +175,7 @@ test "no module falls below a version that it acknowledged, whatever versions th
 test "no replacement falls below a version that its predecessor acknowledged" {
   changes = List.filled_by(10, time => "\nat {time} set engine trim={time}").join("")
   plan = scenario.parse("{design}{changes}\nat {each(15, 20, 30)} replace body")
-  expect_word_kept(Vehicle.new(plan, bad_network, each(0..5), "car"))
+  expect_word_kept(Vehicle.new(plan, slow_network, each(0..5), "car"))
 }
 
 test "what was acknowledged survives a failing disk, and then a power cut to the whole vehicle" {
@@ -340,7 +345,7 @@ const damaging_mix = Mix {
 fn damaged_vehicle(seed: Int) -> Vehicle {
   var rng = random.stream(seed, 1)
   events = draw_events(design, damaging_mix, 80, edit rng)
-  Vehicle.new(scenario.parse("{design}\n{events}"), bad_network, seed, "car")
+  Vehicle.new(scenario.parse("{design}\n{events}"), slow_network, seed, "car")
 }
 
 test "no copy changes under its version without a line in the report" {

@@ -14,7 +14,7 @@ const three_neighbours = """
 
   """
 
-const bad_network = Conditions { loss: 30, duplicates: 30, max_delay: 20 }
+const lossy_network = Conditions { loss: 30, duplicates: 30, max_delay: 20 }
 
 fn run(events: Str, conditions: Conditions = Conditions {}, seed: Int = 1) -> Vehicle {
   var car = Vehicle.new(scenario.parse(three_neighbours + events), conditions, seed, "car")
@@ -49,7 +49,7 @@ test "a vehicle leaves the factory with each record and each backup at its owner
 test "a replaced module gets back its last change, and its copies of its neighbours" {
   car = run(
     "at 0 set engine trim=2\nat 0 set body doors=4\nat 1000 replace engine",
-    bad_network,
+    lossy_network,
     each(0..5),
   )
   expect car.rebuilds().map(rebuild => rebuild.sources.size) == [3]
@@ -92,7 +92,7 @@ test "a copy that was offered still counts after its holder is replaced and answ
 }
 
 test "a run ends though a neighbour stays off, and the blank module stays blank" {
-  car = run("at 0 off body\nat 10 replace engine", bad_network)
+  car = run("at 0 off body\nat 10 replace engine", lossy_network)
   expect car.held("engine", "engine") is none
 }
 
@@ -164,7 +164,7 @@ test "powering on calls off a cut that hasn't happened" {
 }
 
 test "a damaged copy is outvoted, and is replaced by the rebuilt record" {
-  car = run("at 500 damage body engine trim=9\nat 500 replace engine", bad_network, each(0..5))
+  car = run("at 500 damage body engine trim=9\nat 500 replace engine", lossy_network, each(0..5))
   expect car.rebuilds()[0].sources.any(backup => backup.record.fields["trim"] == "9")
   expect car.held("body", "engine") == record(2, 1, "variant=EU trim=1")
 }
@@ -195,8 +195,8 @@ test "a run goes the same way whatever the simulation takes the right values to 
   written = scenario.parse(three_neighbours)
   var rng = random.stream(seed, 1)
   plan = Scenario { ..written, events: random_events.generate(written, 40, 40, edit rng) }
-  var car = Vehicle.new(plan, bad_network, seed, "car")
-  var misled = Vehicle.new(plan, bad_network, seed, "misled")
+  var car = Vehicle.new(plan, lossy_network, seed, "car")
+  var misled = Vehicle.new(plan, lossy_network, seed, "misled")
   while car.step() {
     for name, design in plan.modules {
       for field, _ in design.fields { misled.right_values[name][field] = "other" }
