@@ -8,7 +8,7 @@ import ./records { Record, Version }
 import ./revisions { RevisedField, find_revised }
 import ./scenario { CutPoint }
 import ./storage { Entry, Flash, Store }
-import ./voting { Rebuild }
+import ./voting { Vote }
 
 pub type Board {
   pub readonly part: Part,
@@ -189,11 +189,8 @@ pub fn Board.has_planned_cut(self) -> Bool { @running?.flash.planned_cut is not 
 
 // Takes a provisional configuration if one is due, or brings it up to date with the answers so far.
 // If that changes what the board is running on, it returns the vote and the fields that it revised.
-pub fn Board.vote_provisionally(
-  edit self,
-  now: Int,
-  patience: u32,
-) -> (Rebuild, List<RevisedField>)? uses nothing {
+pub fn Board.vote_provisionally(edit self, now: Int, patience: u32) -> (Vote, List<RevisedField>)?
+    uses nothing {
   // Only the provisional configuration changes, and so nothing that the node stores or sends.
   claim identical(self, Board { ..old self, running: @running })
   claim if old @running is some(earlier) {
@@ -230,7 +227,7 @@ pub data Reaction {
   reply: Body? = none,
   new_version: Version? = none,
   overwritten: Version? = none,  // of a copy that gave way to a different record of that version
-  rebuild: Rebuild? = none,
+  rebuild: Vote? = none,
   revised: List<RevisedField> = [],  // by the rebuild
   cut: CutPoint? = none,
 }

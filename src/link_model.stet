@@ -7,7 +7,7 @@ import ./module_model { FlashChoice, Module }
 import ./node { Body, Message, Part }
 import ./records { Record, Version }
 import ./storage { Entry }
-import ./voting { Rebuild }
+import ./voting { Vote }
 
 // No message ever leaves `to_owner` or `to_holder`, and any of them may arrive at any time, so each
 // may be lost, duplicated or delayed. A module that's off is one that takes no steps.
@@ -193,7 +193,7 @@ pub fn Link.change_holder(
   @holder.change(values, version, choice)
 }
 
-pub fn Link.rebuild_owner(edit self, choice: FlashChoice) -> Rebuild? {
+pub fn Link.rebuild_owner(edit self, choice: FlashChoice) -> Vote? {
   // Rule 5 of NOTES.md: it draws on a copy, and on none that's older than the holder had
   // acknowledged when the owner was replaced.
   claim if result is some(rebuild) {

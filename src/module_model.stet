@@ -4,7 +4,7 @@ import error
 import ./node { Body, Message, Node, Part }
 import ./records { Record, Version }
 import ./storage { Entry, Flash, Store }
-import ./voting { Rebuild }
+import ./voting { Vote }
 
 // What the flash does during one step.
 pub type FlashChoice = appends | appends_and_compacts | fails_before_writing | fails_after_writing
@@ -83,7 +83,7 @@ pub fn Module.change(edit self, values: Map<Text, Text>, version: Version?, choi
   @saved = flash.entries
 }
 
-pub fn Module.rebuild_if_ready(edit self, choice: FlashChoice) -> Rebuild? {
+pub fn Module.rebuild_if_ready(edit self, choice: FlashChoice) -> Vote? {
   claim @node.store.is_not_behind(old @node.store)
 
   var flash = ModelFlash { entries: @saved, choice }

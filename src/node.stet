@@ -2,7 +2,7 @@
 // delivers its messages, and sends whatever `unanswered` returns, again and again.
 import ./records { Record, Version, merge }
 import ./storage { Entry, Flash, Store }
-import ./voting { Backup, Rebuild }
+import ./voting { Backup, Vote }
 
 // What a module is told when it's fitted, and so knows even while it's blank.
 pub data Part {
@@ -264,7 +264,7 @@ fn Node.count_answer(edit self, holder: Text, backup: Record?) {
 
 // Rebuilds a blank module's configuration if every neighbour has answered. The outcome is issued as
 // a new version, which replaces the neighbours' copies, including any damaged ones.
-pub fn Node.rebuild_if_ready(edit self) -> Rebuild? {
+pub fn Node.rebuild_if_ready(edit self) -> Vote? {
   claim @store.is_not_behind(old @store)
   claim @changes_only_own_record(old self)
   claim if fails or result is none { identical(self, old self) }
@@ -277,7 +277,7 @@ pub fn Node.rebuild_if_ready(edit self) -> Rebuild? {
 
   // The vote is on the copies that were offered, and the module adopts just what it decides.
   claim if succeeds and result is some(rebuild) {
-    identical(rebuild, voting.rebuild(@part.field_names, @offered_copies()))
+    identical(rebuild, voting.decide(@part.field_names, @offered_copies()))
       and @store.held.get(@part.name) is some(record)
       and record.fields == rebuild.fields
   }
@@ -305,7 +305,7 @@ pub fn Node.rebuild_if_ready(edit self) -> Rebuild? {
   }
 
   if @own_record() is not none or not @silent_neighbours().is_empty() { return none }
-  rebuild = voting.rebuild(@part.field_names, @offered_copies())
+  rebuild = voting.decide(@part.field_names, @offered_copies())
   version = @part.first_version()
   @store.keep(Entry { owner: @part.name, record: Record { version, fields: rebuild.fields } })
   rebuild
@@ -314,7 +314,7 @@ pub fn Node.rebuild_if_ready(edit self) -> Rebuild? {
 // Votes on the copies offered so far, so that a blank module has something to run on while its
 // rebuild waits. Returns none until half of its neighbours have offered one. The node keeps nothing
 // of the outcome, and so can't store it, send it or count it in another vote.
-pub fn Node.provisional_vote(self) -> Rebuild? {
+pub fn Node.provisional_vote(self) -> Vote? {
   claim (result is not none)
     == (not @store.held.has(@part.name)
       and (any neighbour in @part.neighbours { not @offers.has(neighbour) })
@@ -323,7 +323,7 @@ pub fn Node.provisional_vote(self) -> Rebuild? {
 
   // It votes just as a rebuild does.
   claim if result is some(vote) {
-    identical(vote, voting.rebuild(@part.field_names, @offered_copies()))
+    identical(vote, voting.decide(@part.field_names, @offered_copies()))
   }
 
   // No value is a guess: most of the voters hold it, and each of those is a copy that its neighbour
@@ -343,7 +343,7 @@ pub fn Node.provisional_vote(self) -> Rebuild? {
   if @own_record() is not none or @silent_neighbours().is_empty() { return none }
   offered = @offered_copies()
   if 2 * offered.size < @part.neighbours.size { return none }
-  voting.rebuild(@part.field_names, offered)
+  voting.decide(@part.field_names, offered)
 }
 
 fn Node.offered_copies(self) -> List<Backup> {

@@ -9,7 +9,7 @@ import ./revisions { RevisedField }
 import ./right_values { WrongValue }
 import ./scenario { Scenario }
 import ./vehicle { Note, Vehicle }
-import ./voting { Backup, Rebuild }
+import ./voting { Backup, Vote }
 
 with Fs, Disk, FileInfo, FileControl = FakeDisk.new(), Log = FakeLog.new()
 
@@ -127,7 +127,7 @@ fn Model.follow(edit self, note: Note) {
   @history.push(Note { ..note, outcome })
 }
 
-fn count_votes(field_names: [Text], copies: [Backup]) -> Rebuild {
+fn count_votes(field_names: [Text], copies: [Backup]) -> Vote {
   outdated = copies.filter(a => copies.any(b => b.record.version > a.record.version))
   sources = copies.filter(backup => not outdated.has(backup))
   var fields = Map<Text, Text>()
@@ -138,12 +138,7 @@ fn count_votes(field_names: [Text], copies: [Backup]) -> Rebuild {
     }
   }
 
-  Rebuild {
-    sources,
-    outdated,
-    fields,
-    undecided: field_names.filter(field => not fields.has(field)),
-  }
+  Vote { sources, outdated, fields, undecided: field_names.filter(field => not fields.has(field)) }
 }
 
 // A module that's on and blank, with the answers that it has had.

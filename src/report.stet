@@ -6,7 +6,7 @@ import ./revisions { RevisedField }
 import ./right_values { WrongValue, find_wrong }
 import ./scenario { Action }
 import ./vehicle { Note, Refusal, Vehicle }
-import ./voting { Backup, Rebuild }
+import ./voting { Backup, Vote }
 
 // `is_all_right` says whether every module ended with the right value in each of its fields, and no
 // change that gives a version was skipped.
@@ -109,7 +109,7 @@ fn describe_wait(silent: Set<Text>) -> Text { "waiting for {silent.keys().join("
 
 fn describe_vote(
   headline: Str,
-  rebuild: Rebuild,
+  rebuild: Vote,
   revised: [RevisedField],
   wrong: [WrongValue],
 ) -> Text {

@@ -11,7 +11,7 @@ import ./revisions { RevisedField }
 import ./right_values { WrongValue, find_wrong }
 import ./scenario { Action, CutPoint, Event, Scenario }
 import ./storage { Entry }
-import ./voting { Rebuild }
+import ./voting { Vote }
 
 const min_resend_interval = 10
 
@@ -26,13 +26,8 @@ pub type Outcome =
   | replaced
   | damaged(owner: Text, Version)
   | repaired(owner: Text, Version)
-  | rebuilt(Rebuild, issued_as: Version, revised: List<RevisedField>, wrong: List<WrongValue>)
-  | provisional(
-    Rebuild,
-    waiting_for: Set<Text>,
-    revised: List<RevisedField>,
-    wrong: List<WrongValue>,
-  )
+  | rebuilt(Vote, issued_as: Version, revised: List<RevisedField>, wrong: List<WrongValue>)
+  | provisional(Vote, waiting_for: Set<Text>, revised: List<RevisedField>, wrong: List<WrongValue>)
   | refused(Action, Refusal)
 
 pub data Note { time: Int, name: Text, outcome: Outcome }
@@ -267,7 +262,7 @@ fn log_vote(
   message: LogLine,
   time: Int,
   name: Str,
-  rebuild: Rebuild,
+  rebuild: Vote,
   wrong: [WrongValue],
 ) {
   sources = rebuild.sources.map(backup => "{backup.holder}@{backup.record.version}").join(" ")

@@ -24,7 +24,7 @@ fn run(events: Str, conditions: Conditions = Conditions {}, seed: Int = 1) -> Ve
 
 fn Vehicle.held(self, holder: Str, owner: Str) -> Record? { @boards[holder].held(owner) }
 
-fn Vehicle.rebuilds(self) -> List<Rebuild> {
+fn Vehicle.rebuilds(self) -> List<Vote> {
   @history.filter_map(note => if note.outcome is :rebuilt(rebuild, _, _, _) {
     rebuild
   } else {

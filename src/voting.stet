@@ -1,9 +1,10 @@
-// Rebuilds a configuration from the copies that neighbours offer, by a vote on each field.
+// Decides a configuration from the copies that neighbours offer, by a vote on each field. A rebuild
+// and a provisional configuration both come from such a vote.
 import ./records { Record }
 
 pub data Backup { holder: Text, record: Record }
 
-pub data Rebuild {
+pub data Vote {
   sources: List<Backup>,  // the copies of the newest version, which are the ones that vote
   outdated: List<Backup>,
   fields: Map<Text, Text>,
@@ -44,7 +45,7 @@ fn majority(voters: [Backup], field: Text) -> Text? {
   if 2 * votes > voters.size { winner } else { none }
 }
 
-pub fn rebuild(field_names: [Text], offered: [Backup]) -> Rebuild {
+pub fn decide(field_names: [Text], offered: [Backup]) -> Vote {
   // Every copy of the newest version votes, once, and no other copy does.
   claim identical(result.sources, offered.filter(backup => is_newest(backup, offered)))
   claim result.sources.is_empty() == offered.is_empty()
@@ -79,5 +80,5 @@ pub fn rebuild(field_names: [Text], offered: [Backup]) -> Rebuild {
   }
 
   undecided = field_names.filter(field => not fields.has(field))
-  Rebuild { sources, outdated, fields, undecided }
+  Vote { sources, outdated, fields, undecided }
 }

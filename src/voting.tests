@@ -5,7 +5,7 @@ fn backup(holder: Str, revision: Int, fields: Str) -> Backup {
 }
 
 test "each field has its own vote, so no copy has to be whole" {
-  rebuilt = rebuild(
+  rebuilt = decide(
     ["variant", "trim"],
     [
       backup("a", 4, "variant=XX trim=3"),
@@ -23,7 +23,7 @@ test "one newer copy outweighs two older ones, which don't fill its gaps" {
     backup("b", 2, "trim=4"),
     backup("c", 1, "trim=3 tow=on"),
   ]
-  expect rebuild(["trim", "tow"], offered) == Rebuild {
+  expect decide(["trim", "tow"], offered) == Vote {
     sources: [offered[1]],
     outdated: [offered[0], offered[2]],
     fields: Map.of_pairs([("trim", "4")]),
@@ -33,7 +33,7 @@ test "one newer copy outweighs two older ones, which don't fill its gaps" {
 
 // Returns the rebuilt value of trim, given each copy's fields.
 fn vote_on_trim(copies: [Str]) -> Text {
-  rebuilt = rebuild(["trim"], copies.map(fields => backup("a", 1, fields)))
+  rebuilt = decide(["trim"], copies.map(fields => backup("a", 1, fields)))
   rebuilt.fields.get("trim") else "undecided: {rebuilt.undecided.join(" ")}"
 }
 
