@@ -5,10 +5,9 @@ import system
 import ./flash_log { FlashLog }
 import ./node { Body, Message, Node, Part }
 import ./records { Record, Version }
-import ./revisions { RevisedField, find_revised }
+import ./revisions { Adoption, find_revised }
 import ./scenario { CutPoint }
 import ./storage { Entry, Flash, Store }
-import ./voting { Vote }
 
 pub type Board {
   pub readonly part: Part,
@@ -189,8 +188,7 @@ pub fn Board.has_planned_cut(self) -> Bool { @running?.flash.planned_cut is not 
 
 // Takes a provisional configuration if one is due, or brings it up to date with the answers so far.
 // If that changes what the board is running on, it returns the vote and the fields that it revised.
-pub fn Board.vote_provisionally(edit self, now: Int, patience: u32) -> (Vote, List<RevisedField>)?
-    uses nothing {
+pub fn Board.vote_provisionally(edit self, now: Int, patience: u32) -> Adoption? uses nothing {
   // Only the provisional configuration changes, and so nothing that the node stores or sends.
   claim identical(self, Board { ..old self, running: @running })
   claim if old @running is some(earlier) {
@@ -211,7 +209,7 @@ pub fn Board.vote_provisionally(edit self, now: Int, patience: u32) -> (Vote, Li
 
   // Each change is returned for the report, and nothing else is.
   claim (result is none) == (@running?.provisional == (old @running)?.provisional)
-  claim if result is some((vote, _)) { @running?.provisional == vote.fields }
+  claim if result is some(adopted) { @running?.provisional == adopted.vote.fields }
 
   edit running = @running else return none
   if now - running.since < patience { return none }
@@ -219,7 +217,7 @@ pub fn Board.vote_provisionally(edit self, now: Int, patience: u32) -> (Vote, Li
   if running.provisional == vote.fields { return none }
   revised = find_revised(@part.field_names, running.provisional, vote.fields)
   running.provisional = vote.fields
-  (vote, revised)
+  Adoption { vote, revised }
 }
 
 // What came of an input. If the power failed meanwhile, this has just what reached the flash.
@@ -227,8 +225,7 @@ pub data Reaction {
   reply: Body? = none,
   new_version: Version? = none,
   overwritten: Version? = none,  // of a copy that gave way to a different record of that version
-  rebuild: Vote? = none,
-  revised: List<RevisedField> = [],  // by the rebuild
+  rebuild: Adoption? = none,
   cut: CutPoint? = none,
 }
 
@@ -259,7 +256,7 @@ pub fn Board.react(edit self, input: Input) -> Reaction {
 
   // No rebuild goes unreported, even if the power fails just after it's saved.
   claim if succeeds {
-    every Node.rebuild_if_ready(_) returned rebuild { result.rebuild == rebuild }
+    every Node.rebuild_if_ready(_) returned rebuild { result.rebuild?.vote == rebuild }
   }
 
   // No input alters a provisional configuration, except that a rebuild or a cut ends it.
@@ -273,13 +270,10 @@ pub fn Board.react(edit self, input: Input) -> Reaction {
 
   edit running = @running else return Reaction {}
   var reaction = Reaction {}
-  with Flash = edit running.flash { run_node(edit running.node, input, edit reaction) } catch e {
+  with Flash = edit running.flash {
+    run_node(edit running.node, edit running.provisional, input, edit reaction)
+  } catch e {
     if running.flash.cut is none { fail e }
-  }
-
-  if reaction.rebuild is some(rebuild) {
-    reaction.revised = find_revised(@part.field_names, running.provisional, rebuild.fields)
-    running.provisional = none
   }
 
   if running.flash.cut is some(point) {
@@ -291,7 +285,12 @@ pub fn Board.react(edit self, input: Input) -> Reaction {
   reaction
 }
 
-fn run_node(edit node: Node, input: Input, edit reaction: Reaction) {
+fn run_node(
+  edit node: Node,
+  edit provisional: Map<Text, Text>?,
+  input: Input,
+  edit reaction: Reaction,
+) {
   match input {
     :change(values, version) => reaction.new_version = node.change(values, version)
     :message(message) => {
@@ -301,7 +300,10 @@ fn run_node(edit node: Node, input: Input, edit reaction: Reaction) {
         reaction.overwritten = disputed
       }
 
-      reaction.rebuild = node.rebuild_if_ready()
+      vote = node.rebuild_if_ready() else return
+      revised = find_revised(node.part.field_names, provisional, vote.fields)
+      reaction.rebuild = Adoption { vote, revised }
+      provisional = none
     }
   }
 }

@@ -8,7 +8,7 @@ import ./records { Record }
 import ./revisions { RevisedField }
 import ./right_values { WrongValue }
 import ./scenario { Scenario }
-import ./vehicle { Note, Vehicle }
+import ./vehicle { Note, Vehicle, VoteOutcome }
 import ./voting { Backup, Vote }
 
 with Fs, Disk, FileInfo, FileControl = FakeDisk.new(), Log = FakeLog.new()
@@ -113,14 +113,16 @@ fn Model.follow(edit self, note: Note) {
   var outcome = copy note.outcome
   match note.outcome {
     :powered_on | :replaced => @started[note.name] = note.time
-    :rebuilt(rebuild, version, _, wrong) =>
-      outcome = :rebuilt(rebuild, version, @revised(note.name, rebuild.fields), wrong)
+    :rebuilt(rebuild, version) => {
+      revised = @revised(note.name, rebuild.vote.fields)
+      outcome = :rebuilt(VoteOutcome { ..rebuild, revised }, version)
+    }
     :refused(action, :is_blank) if @in_use.has(note.name) =>
       outcome = :refused(action, :is_provisional)
     else => {}
   }
 
-  if outcome is :powered_off | :lost_power(_) | :replaced | :rebuilt(_, _, _, _) {
+  if outcome is :powered_off | :lost_power(_) | :replaced | :rebuilt(_, _) {
     @in_use.swap_remove(note.name)
   }
 
@@ -168,7 +170,8 @@ fn Model.end_millisecond(edit self, time: Int, blank: Blank) {
   wrong = vote.fields
     .map((field, value) => WrongValue { field, value, right_value: blank.right[field] })
     .filter(found => found.value != found.right_value)
-  @history.push(Note { time, name, outcome: :provisional(vote, waiting_for, revised, wrong) })
+  outcome = VoteOutcome { vote, revised, wrong }
+  @history.push(Note { time, name, outcome: :provisional(outcome, waiting_for) })
 }
 
 fn Model.watch(edit self, edit car: Vehicle) {
@@ -201,21 +204,21 @@ test "provisional configurations come, change and end as in a plain model" {
 fn cases_met(take car: Vehicle) -> List<Text> {
   while car.step() {}
   car.history.flat_map(note => match note.outcome {
-    :provisional(vote, _, revised, _) => {
-      var cases: List<Text> = revised.map(found => {
+    :provisional(outcome, _) => {
+      var cases: List<Text> = outcome.revised.map(found => {
         if found.was is none {
           "gained"
-        } else if vote.fields.has(found.field) {
+        } else if outcome.vote.fields.has(found.field) {
           "changed"
         } else {
           "lost"
         }
       })
 
-      if not vote.outdated.is_empty() { cases.push("too old") }
+      if not outcome.vote.outdated.is_empty() { cases.push("too old") }
       cases
     }
-    :rebuilt(_, _, [_, ..], _) => ["revised by the rebuild"]
+    :rebuilt(outcome, _) if not outcome.revised.is_empty() => ["revised by the rebuild"]
     :refused(_, :is_provisional) => ["skipped"]
     else => []
   })

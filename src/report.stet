@@ -2,11 +2,10 @@
 import unicode
 import ./board { Board }
 import ./records { Record }
-import ./revisions { RevisedField }
-import ./right_values { WrongValue, find_wrong }
+import ./right_values { find_wrong }
 import ./scenario { Action }
-import ./vehicle { Note, Refusal, Vehicle }
-import ./voting { Backup, Vote }
+import ./vehicle { Note, Refusal, Vehicle, VoteOutcome }
+import ./voting { Backup }
 
 // `is_all_right` says whether every module ended with the right value in each of its fields, and no
 // change that gives a version was skipped.
@@ -76,13 +75,11 @@ fn describe_outcome(note: Note) -> Text {
     :replaced => "was replaced with a blank module"
     :damaged(owner, version) => "was given a damaged copy of {owner} ({version})"
     :repaired(owner, version) => "repaired its copy of {owner} ({version})"
-    :rebuilt(rebuild, issued_as, revised, wrong) =>
-      describe_vote("rebuilt its configuration, as version {issued_as}", rebuild, revised, wrong)
-    :provisional(vote, waiting_for, revised, wrong) => describe_vote(
+    :rebuilt(outcome, issued_as) =>
+      describe_vote("rebuilt its configuration, as version {issued_as}", outcome)
+    :provisional(outcome, waiting_for) => describe_vote(
       "is running on a provisional configuration, while {describe_wait(waiting_for)}",
-      vote,
-      revised,
-      wrong,
+      outcome,
     )
     :refused(action, refusal) => "wasn't {past_participle(action)}, since {reason(refusal)}"
   }
@@ -107,28 +104,24 @@ table reason(refusal: Refusal) -> Text {
 
 fn describe_wait(silent: Set<Text>) -> Text { "waiting for {silent.keys().join(", ")}" }
 
-fn describe_vote(
-  headline: Str,
-  rebuild: Vote,
-  revised: [RevisedField],
-  wrong: [WrongValue],
-) -> Text {
+fn describe_vote(headline: Str, outcome: VoteOutcome) -> Text {
+  vote = outcome.vote
   var lines: List<Text> = [headline]
-  if rebuild.sources.is_empty() {
+  if vote.sources.is_empty() {
     lines.push("drew on: nothing, since no neighbour had a copy")
   } else {
-    lines.push("drew on: {list_copies(rebuild.sources)}")
+    lines.push("drew on: {list_copies(vote.sources)}")
   }
 
-  if not rebuild.outdated.is_empty() { lines.push("too old: {list_copies(rebuild.outdated)}") }
+  if not vote.outdated.is_empty() { lines.push("too old: {list_copies(vote.outdated)}") }
 
-  for field, value in rebuild.fields {
-    votes = rebuild.sources.count(backup => backup.record.fields.get(field) == value)
-    lines.push("decided: {field}={value} ({votes} of {rebuild.sources.size})")
+  for field, value in vote.fields {
+    votes = vote.sources.count(backup => backup.record.fields.get(field) == value)
+    lines.push("decided: {field}={value} ({votes} of {vote.sources.size})")
   }
 
-  for field in rebuild.undecided {
-    votes = rebuild.sources.map(
+  for field in vote.undecided {
+    votes = vote.sources.map(
       backup => "{backup.holder} has {backup.record.fields.get(field) else "no value"}"
     )
     lines.push(
@@ -140,12 +133,12 @@ fn describe_vote(
     )
   }
 
-  for found in revised {
+  for found in outcome.revised {
     earlier = if found.was is some(value) { "was {value}" } else { "had no value" }
     lines.push("revised: {found.field} ({earlier})")
   }
 
-  for found in wrong {
+  for found in outcome.wrong {
     lines.push("wrong: {found.field}={found.value} (should be {found.right_value})")
   }
 

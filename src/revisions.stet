@@ -1,7 +1,11 @@
 // Compares a new vote with the provisional configuration that a module had been running on.
+import ./voting { Vote }
 
 // `was` is none if the field was undecided.
 pub data RevisedField { field: Text, was: Text? }
+
+// A vote whose values a module has begun to run on, and the fields that this revised.
+pub data Adoption { vote: Vote, revised: List<RevisedField> }
 
 // Returns each field that changed its value, gained one or lost one, in the order of `field_names`.
 // If there was no provisional configuration, nothing is revised.

@@ -259,10 +259,11 @@ fn expect_promises_kept(take car: Vehicle) -> Int {
     observe(car)
     for note in car.history[seen..] {
       if note.outcome is :replaced { promises[note.name] = promises_to(car, note.name) }
-      :rebuilt(rebuild, _, _, _) = note.outcome else continue
+      :rebuilt(rebuild, _) = note.outcome else continue
       for promise in promises[note.name] {
         if car.boards[promise.holder].part.generation != promise.generation { continue }
-        expect rebuild.sources.first() is some(source) and source.record.version >= promise.version
+        expect rebuild.vote.sources.first() is some(source)
+          and source.record.version >= promise.version
         checked += 1
       }
     }

@@ -7,7 +7,7 @@ import ./board { Board, Input }
 import ./network { Conditions, Network }
 import ./node { Message, Part }
 import ./records { Record, Version }
-import ./revisions { RevisedField }
+import ./revisions { Adoption, RevisedField }
 import ./right_values { WrongValue, find_wrong }
 import ./scenario { Action, CutPoint, Event, Scenario }
 import ./storage { Entry }
@@ -16,6 +16,9 @@ import ./voting { Vote }
 const min_resend_interval = 10
 
 pub type Refusal = is_off | is_on | is_blank | is_provisional | is_at(Version) | has_no_copy
+
+// A vote that a module began to run on, with what it revised and the values that it got wrong.
+pub data VoteOutcome { vote: Vote, revised: List<RevisedField>, wrong: List<WrongValue> }
 
 pub type Outcome =
   | changed(Version)
@@ -26,8 +29,8 @@ pub type Outcome =
   | replaced
   | damaged(owner: Text, Version)
   | repaired(owner: Text, Version)
-  | rebuilt(Vote, issued_as: Version, revised: List<RevisedField>, wrong: List<WrongValue>)
-  | provisional(Vote, waiting_for: Set<Text>, revised: List<RevisedField>, wrong: List<WrongValue>)
+  | rebuilt(VoteOutcome, issued_as: Version)
+  | provisional(VoteOutcome, waiting_for: Set<Text>)
   | refused(Action, Refusal)
 
 pub data Note { time: Int, name: Text, outcome: Outcome }
@@ -202,7 +205,7 @@ fn Vehicle.feed(edit self, name: Text, input: Input, is_damage: Bool = false) {
     every Board.react(_, _) returned reaction {
       if reaction.rebuild is some(rebuild) {
         any note in @history {
-          note.name == name and note.outcome is :rebuilt(noted, _, _, _) and noted == rebuild
+          note.name == name and note.outcome is :rebuilt(noted, _) and noted.vote == rebuild.vote
         }
       }
     }
@@ -228,12 +231,17 @@ fn Vehicle.feed(edit self, name: Text, input: Input, is_damage: Bool = false) {
   }
 
   if reaction.rebuild is some(rebuild) {
-    wrong = find_wrong(rebuild.fields, @right_values[name])
-    log_vote(:info, "rebuilt", @now, name, rebuild, wrong)
-    @note(name, :rebuilt(rebuild, @boards[name].part.first_version(), reaction.revised, wrong))
+    outcome = @judge(name, rebuild)
+    log_vote(:info, "rebuilt", @now, name, outcome)
+    @note(name, :rebuilt(outcome, @boards[name].part.first_version()))
   }
 
   if reaction.cut is some(point) { @note(name, :lost_power(point)) }
+}
+
+fn Vehicle.judge(self, name: Text, adopted: Adoption) -> VoteOutcome {
+  wrong = find_wrong(adopted.vote.fields, @right_values[name])
+  VoteOutcome { vote: adopted.vote, revised: adopted.revised, wrong }
 }
 
 // A vote that turns out not to be due does nothing, so none ever has to be called off.
@@ -248,32 +256,25 @@ fn Vehicle.vote_provisionally(edit self, name: Text) {
   claim never uses files
 
   patience = @patience else panic("votes are only scheduled with a patience")
-  (vote, revised) = @boards[name].vote_provisionally(@now, patience) else return
+  adopted = @boards[name].vote_provisionally(@now, patience) else return
   waiting_for = @boards[name].node()?.silent_neighbours() else panic("a board that votes is on")
-  wrong = find_wrong(vote.fields, @right_values[name])
-  log_vote(:warn, "provisional", @now, name, vote, wrong)
+  outcome = @judge(name, adopted)
+  log_vote(:warn, "provisional", @now, name, outcome)
 
   // `note` would have the module send its requests again, and so alter the rest of the run.
-  @history.push(Note { time: @now, name, outcome: :provisional(vote, waiting_for, revised, wrong) })
+  @history.push(Note { time: @now, name, outcome: :provisional(outcome, waiting_for) })
 }
 
-fn log_vote(
-  level: logging.Level,
-  message: LogLine,
-  time: Int,
-  name: Str,
-  rebuild: Vote,
-  wrong: [WrongValue],
-) {
-  sources = rebuild.sources.map(backup => "{backup.holder}@{backup.record.version}").join(" ")
+fn log_vote(level: logging.Level, message: LogLine, time: Int, name: Str, outcome: VoteOutcome) {
+  sources = outcome.vote.sources.map(backup => "{backup.holder}@{backup.record.version}").join(" ")
   module = LogField.text("module", name)
   at = LogField.number("at_ms", time)
   log_in_full(level, message, [module, at, LogField.text("sources", sources)])
-  for field in rebuild.undecided {
+  for field in outcome.vote.undecided {
     log_in_full(:warn, "undecided", [module, at, LogField.text("field", field)])
   }
 
-  for found in wrong {
+  for found in outcome.wrong {
     log_in_full(:warn, "wrong", [module, at, LogField.text("field", found.field)])
   }
 }

@@ -25,8 +25,8 @@ fn run(events: Str, conditions: Conditions = Conditions {}, seed: Int = 1) -> Ve
 fn Vehicle.held(self, holder: Str, owner: Str) -> Record? { @boards[holder].held(owner) }
 
 fn Vehicle.rebuilds(self) -> List<Vote> {
-  @history.filter_map(note => if note.outcome is :rebuilt(rebuild, _, _, _) {
-    rebuild
+  @history.filter_map(note => if note.outcome is :rebuilt(outcome, _) {
+    outcome.vote
   } else {
     none
   })
@@ -185,8 +185,8 @@ test "an undecided field stays undecided through later rebuilds, until it's set"
 // Returns the history, without what it says of wrong values.
 fn Vehicle.decisions(self) -> List<Note> {
   @history.map(note => {
-    :rebuilt(rebuild, version, revised, _) = note.outcome else return note
-    Note { ..note, outcome: :rebuilt(rebuild, version, revised, []) }
+    :rebuilt(outcome, version) = note.outcome else return note
+    Note { ..note, outcome: :rebuilt(VoteOutcome { ..outcome, wrong: [] }, version) }
   })
 }
 
