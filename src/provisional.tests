@@ -3,12 +3,13 @@ import io
 import random
 import system { FakeDisk, FakeLog }
 import ./drawn_events { Mix, draw_events, weighted }
+import ./history { Note, VoteOutcome }
 import ./network { Conditions, InFlight }
 import ./records { Record }
 import ./revisions { RevisedField }
 import ./right_values { WrongValue }
 import ./scenario { Scenario }
-import ./vehicle { Note, Vehicle, VoteOutcome }
+import ./vehicle { Vehicle }
 import ./voting { Backup, Vote }
 
 with Fs, Disk, FileInfo, FileControl = FakeDisk.new(), Log = FakeLog.new()

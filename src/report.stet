@@ -1,10 +1,11 @@
 // Describes a finished run for a person to read.
 import unicode
 import ./board { Board }
+import ./history { Note, Refusal, VoteOutcome }
 import ./records { Record }
 import ./right_values { find_wrong }
 import ./scenario { Action }
-import ./vehicle { Note, Refusal, Vehicle, VoteOutcome }
+import ./vehicle { Vehicle }
 import ./voting { Backup }
 
 // `is_all_right` says whether every module ended with the right value in each of its fields, and no
@@ -53,7 +54,7 @@ pub fn describe(car: Vehicle) -> Report {
   text.add("At the end:\n{unicode.format_table(rows, [])}\n")
 
   for note in car.history {
-    if note.outcome is :refused(:set(_, some(version)), _) {
+    if note.skipped_version() is some(version) {
       text.add("Skipped: {note.name} as {version}, at {note.time} ms\n")
       is_all_right = false
     }

@@ -1,39 +1,18 @@
 // Runs a scenario on simulated modules, a step at a time. Times are in milliseconds.
-import logging
 import random
 import sorted { SortedSet }
-import system { LogField, LogRecord }
 import ./board { Board, Input }
+import ./history { Note, Outcome, Refusal, VoteOutcome }
 import ./network { Conditions, Network }
 import ./node { Message, Part }
 import ./records { Record, Version }
-import ./revisions { Adoption, RevisedField }
-import ./right_values { WrongValue, find_wrong }
-import ./scenario { Action, CutPoint, Event, Scenario }
+import ./revisions { Adoption }
+import ./right_values { find_wrong }
+import ./run_log { log_note }
+import ./scenario { Action, Event, Scenario }
 import ./storage { Entry }
-import ./voting { Vote }
 
 const min_resend_interval = 10
-
-pub type Refusal = is_off | is_on | is_blank | is_provisional | is_at(Version) | has_no_copy
-
-// A vote that a module began to run on, with what it revised and the values that it got wrong.
-pub data VoteOutcome { vote: Vote, revised: List<RevisedField>, wrong: List<WrongValue> }
-
-pub type Outcome =
-  | changed(Version)
-  | powered_off
-  | lost_power(CutPoint)
-  | cut_called_off
-  | powered_on
-  | replaced
-  | damaged(owner: Text, Version)
-  | repaired(owner: Text, Version)
-  | rebuilt(VoteOutcome, issued_as: Version)
-  | provisional(VoteOutcome, waiting_for: Set<Text>)
-  | refused(Action, Refusal)
-
-pub data Note { time: Int, name: Text, outcome: Outcome }
 
 // A millisecond at whose end a module may have a provisional vote to take. `position` is that of
 // its `module` line.
@@ -147,8 +126,7 @@ fn Vehicle.carry_out(edit self, name: Text, action: Action) {
   }
 
   if refusal(@boards[name], action) is some(reason) {
-    if action is :set(_, some(version)) { log_skipped(@now, name, version) }
-    return @note(name, :refused(action, reason))
+    return @note_and_send(name, :refused(action, reason))
   }
 
   edit target = @boards[name]
@@ -156,28 +134,28 @@ fn Vehicle.carry_out(edit self, name: Text, action: Action) {
     :set(values, version) => @feed(name, :change(values, version))
     :power_off => {
       target.power_off()
-      @note(name, :powered_off)
+      @note_and_send(name, :powered_off)
     }
     :cut_power(point) => target.plan_cut(point)
     :power_on if target.has_planned_cut() => {
       target.plan_cut(none)
-      @note(name, :cut_called_off)
+      @note_and_send(name, :cut_called_off)
     }
     :power_on => {
       @power_on(name)
-      @note(name, :powered_on)
+      @note_and_send(name, :powered_on)
     }
     :replace => {
       target.replace()
       @power_on(name)
-      @note(name, :replaced)
+      @note_and_send(name, :replaced)
     }
     // The flash has checksums, so damage has to come before the write. It's simulated as the
     // owner's update arriving again, garbled.
     :damage(owner, values) => {
       var record = copy target.held(owner) else panic("that would have been refused")
       for field, value in values { record.fields[field] = value }
-      @note(name, :damaged(owner, record.version))
+      @note_and_send(name, :damaged(owner, record.version))
       @feed(
         name,
         :message(Message { from: owner, to: name, body: :update(record) }),
@@ -192,9 +170,17 @@ fn Vehicle.power_on(edit self, name: Text) {
   if @patience is some(wait) { @schedule_vote(name, @now + wait) }
 }
 
-// Whatever is worth noting may also give the module or its neighbours something to send.
+// Adds to the history and the log, and has no effect on the rest of the run.
 fn Vehicle.note(edit self, name: Text, take outcome: Outcome) {
-  @history.push(Note { time: @now, name, outcome })
+  note = Note { time: @now, name, outcome }
+  log_note(note)
+  @history.push(note)
+}
+
+// Notes something that may give the module or its neighbours something to send. The module sends
+// at once, and its neighbours when the timer next runs out.
+fn Vehicle.note_and_send(edit self, name: Text, take outcome: Outcome) {
+  @note(name, outcome)
   _ = @send_unanswered(name)
   if @next_resend is none { @schedule_resend() }
 }
@@ -216,9 +202,8 @@ fn Vehicle.feed(edit self, name: Text, input: Input, is_damage: Bool = false) {
     @network.send(@now, Message { from: name, to: message.from, body })
   }
 
-  // `note` would have the module send what's unanswered again, and so alter the rest of the run.
   if not is_damage and input is :message(message) and reaction.overwritten is some(version) {
-    @history.push(Note { time: @now, name, outcome: :repaired(message.from, version) })
+    @note(name, :repaired(message.from, version))
   }
 
   if @patience is not none and input is :message(message) and message.body is :offer(_) {
@@ -227,16 +212,15 @@ fn Vehicle.feed(edit self, name: Text, input: Input, is_damage: Bool = false) {
 
   if input is :change(values, _) and reaction.new_version is some(version) {
     for field, value in values { @right_values[name][field] = value }
-    @note(name, :changed(version))
+    @note_and_send(name, :changed(version))
   }
 
   if reaction.rebuild is some(rebuild) {
     outcome = @judge(name, rebuild)
-    log_vote(:info, "rebuilt", @now, name, outcome)
-    @note(name, :rebuilt(outcome, @boards[name].part.first_version()))
+    @note_and_send(name, :rebuilt(outcome, @boards[name].part.first_version()))
   }
 
-  if reaction.cut is some(point) { @note(name, :lost_power(point)) }
+  if reaction.cut is some(point) { @note_and_send(name, :lost_power(point)) }
 }
 
 fn Vehicle.judge(self, name: Text, adopted: Adoption) -> VoteOutcome {
@@ -258,38 +242,7 @@ fn Vehicle.vote_provisionally(edit self, name: Text) {
   patience = @patience else panic("votes are only scheduled with a patience")
   adopted = @boards[name].vote_provisionally(@now, patience) else return
   waiting_for = @boards[name].node()?.silent_neighbours() else panic("a board that votes is on")
-  outcome = @judge(name, adopted)
-  log_vote(:warn, "provisional", @now, name, outcome)
-
-  // `note` would have the module send its requests again, and so alter the rest of the run.
-  @history.push(Note { time: @now, name, outcome: :provisional(outcome, waiting_for) })
-}
-
-fn log_vote(level: logging.Level, message: LogLine, time: Int, name: Str, outcome: VoteOutcome) {
-  sources = outcome.vote.sources.map(backup => "{backup.holder}@{backup.record.version}").join(" ")
-  module = LogField.text("module", name)
-  at = LogField.number("at_ms", time)
-  log_in_full(level, message, [module, at, LogField.text("sources", sources)])
-  for field in outcome.vote.undecided {
-    log_in_full(:warn, "undecided", [module, at, LogField.text("field", field)])
-  }
-
-  for found in outcome.wrong {
-    log_in_full(:warn, "wrong", [module, at, LogField.text("field", found.field)])
-  }
-}
-
-fn log_skipped(time: Int, name: Str, version: Version) {
-  log_in_full(:warn, "skipped", [
-    LogField.text("module", name),
-    LogField.number("at_ms", time),
-    LogField.text("version", "{version}"),
-  ])
-}
-
-// `logging.log` would cut each value short at 1,000 bytes, and a gateway's sources take more.
-fn log_in_full(level: logging.Level, message: LogLine, fields: [LogField]) {
-  Log.record(LogRecord(message, level, fields, max_text_bytes: Size.largest()))
+  @note(name, :provisional(@judge(name, adopted), waiting_for))
 }
 
 // The timer stops once there's nothing to send, which is how a run comes to an end.

@@ -2,6 +2,7 @@ import system { FakeDisk, FakeLog }
 import ./random_events
 import ./samples { record }
 import ./scenario
+import ./voting { Vote }
 
 with Fs, Disk, FileInfo, FileControl = FakeDisk.new(), Log = FakeLog.new()
 
