@@ -1,7 +1,7 @@
 // Runs a scenario on simulated modules, a step at a time. Times are in milliseconds.
 import random
 import sorted { SortedSet }
-import ./board { Board, Input }
+import ./board { Board, Reaction }
 import ./history { Note, Outcome, Refusal, VoteOutcome }
 import ./network { Conditions, Network }
 import ./node { Message, Part }
@@ -86,7 +86,7 @@ pub fn Vehicle.step(edit self) -> Bool {
     @carry_out(event.name, event.action)
   } else if next_arrival == @now {
     message = @network.deliver() else panic("a message is due")
-    @feed(message.to, :message(message))
+    @deliver(message)
   } else if @next_resend == @now {
     @resend()
   } else {
@@ -125,13 +125,15 @@ fn Vehicle.carry_out(edit self, name: Text, action: Action) {
     }
   }
 
+  claim if succeeds { @has_noted_each_rebuild(name) }
+
   if refusal(@boards[name], action) is some(reason) {
     return @note_and_send(name, :refused(action, reason))
   }
 
   edit target = @boards[name]
   match action {
-    :set(values, version) => @feed(name, :change(values, version))
+    :set(values, version) => @change(name, values, version)
     :power_off => {
       target.power_off()
       @note_and_send(name, :powered_off)
@@ -150,24 +152,72 @@ fn Vehicle.carry_out(edit self, name: Text, action: Action) {
       @power_on(name)
       @note_and_send(name, :replaced)
     }
-    // The flash has checksums, so damage has to come before the write. It's simulated as the
-    // owner's update arriving again, garbled.
-    :damage(owner, values) => {
-      var record = copy target.held(owner) else panic("that would have been refused")
-      for field, value in values { record.fields[field] = value }
-      @note_and_send(name, :damaged(owner, record.version))
-      @feed(
-        name,
-        :message(Message { from: owner, to: name, body: :update(record) }),
-        is_damage: true,
-      )
-    }
+    :damage(owner, values) => @damage(name, owner, values)
   }
 }
 
 fn Vehicle.power_on(edit self, name: Text) {
   @boards[name].power_on(@now)
   if @patience is some(wait) { @schedule_vote(name, @now + wait) }
+}
+
+fn Vehicle.change(edit self, name: Text, values: Map<Text, Text>, given: Version?) {
+  reaction = @boards[name].react(:change(values, given))
+  if reaction.new_version is some(version) {
+    for field, value in values { @right_values[name][field] = value }
+    @note_and_send(name, :changed(version))
+  }
+
+  @note_rebuild_and_cut(name, reaction)
+}
+
+// The flash has checksums, so damage has to come before the write. It's simulated as the owner's
+// update arriving again, garbled. The board takes that for a repair, which isn't noted.
+fn Vehicle.damage(edit self, name: Text, owner: Text, values: Map<Text, Text>) {
+  var record = copy @boards[name].held(owner) else panic("that would have been refused")
+  for field, value in values { record.fields[field] = value }
+  @note_and_send(name, :damaged(owner, record.version))
+
+  garbled = Message { from: owner, to: name, body: :update(record) }
+  reaction = @boards[name].react(:message(garbled))
+  @send_reply(garbled, reaction)
+  @note_rebuild_and_cut(name, reaction)
+}
+
+fn Vehicle.deliver(edit self, message: Message) {
+  claim if succeeds { @has_noted_each_rebuild(message.to) }
+
+  name = message.to
+  reaction = @boards[name].react(:message(message))
+  @send_reply(message, reaction)
+  if reaction.overwritten is some(version) { @note(name, :repaired(message.from, version)) }
+  if @patience is not none and message.body is :offer(_) { @schedule_vote(name, @now) }
+  @note_rebuild_and_cut(name, reaction)
+}
+
+fn Vehicle.send_reply(edit self, message: Message, reaction: Reaction) {
+  body = reaction.reply else return
+  @network.send(@now, Message { from: message.to, to: message.from, body })
+}
+
+// These come after all else that an input brings, and a cut comes last.
+fn Vehicle.note_rebuild_and_cut(edit self, name: Text, reaction: Reaction) {
+  if reaction.rebuild is some(adopted) {
+    @note_and_send(name, :rebuilt(@judge(name, adopted), @boards[name].part.first_version()))
+  }
+
+  if reaction.cut is some(point) { @note_and_send(name, :lost_power(point)) }
+}
+
+// Each rebuild goes into the history, which the report is made from.
+spec fn Vehicle.has_noted_each_rebuild(self, name: Text) -> Bool {
+  every Board.react(_, _) returned reaction {
+    if reaction.rebuild is some(rebuild) {
+      any note in @history {
+        note.name == name and note.outcome is :rebuilt(noted, _) and noted.vote == rebuild.vote
+      }
+    }
+  }
 }
 
 // Adds to the history and the log, and has no effect on the rest of the run.
@@ -183,44 +233,6 @@ fn Vehicle.note_and_send(edit self, name: Text, take outcome: Outcome) {
   @note(name, outcome)
   _ = @send_unanswered(name)
   if @next_resend is none { @schedule_resend() }
-}
-
-fn Vehicle.feed(edit self, name: Text, input: Input, is_damage: Bool = false) {
-  // Each rebuild goes into the history, which the report is made from.
-  claim if succeeds {
-    every Board.react(_, _) returned reaction {
-      if reaction.rebuild is some(rebuild) {
-        any note in @history {
-          note.name == name and note.outcome is :rebuilt(noted, _) and noted.vote == rebuild.vote
-        }
-      }
-    }
-  }
-
-  reaction = @boards[name].react(input)
-  if input is :message(message) and reaction.reply is some(body) {
-    @network.send(@now, Message { from: name, to: message.from, body })
-  }
-
-  if not is_damage and input is :message(message) and reaction.overwritten is some(version) {
-    @note(name, :repaired(message.from, version))
-  }
-
-  if @patience is not none and input is :message(message) and message.body is :offer(_) {
-    @schedule_vote(name, @now)
-  }
-
-  if input is :change(values, _) and reaction.new_version is some(version) {
-    for field, value in values { @right_values[name][field] = value }
-    @note_and_send(name, :changed(version))
-  }
-
-  if reaction.rebuild is some(rebuild) {
-    outcome = @judge(name, rebuild)
-    @note_and_send(name, :rebuilt(outcome, @boards[name].part.first_version()))
-  }
-
-  if reaction.cut is some(point) { @note_and_send(name, :lost_power(point)) }
 }
 
 fn Vehicle.judge(self, name: Text, adopted: Adoption) -> VoteOutcome {
