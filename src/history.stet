@@ -1,11 +1,12 @@
 // What happened to the modules in a run. The report, the log and the verdict are made from this.
+import ./node { ChangeRefusal }
 import ./records { Version }
 import ./revisions { RevisedField }
 import ./right_values { WrongValue }
 import ./scenario { Action, CutPoint }
 import ./voting { Vote }
 
-pub type Refusal = is_off | is_on | is_blank | is_provisional | is_at(Version) | has_no_copy
+pub type Refusal = is_off | is_on | is_provisional | has_no_copy | by_node(ChangeRefusal)
 
 // A vote that a module began to run on, with what it revised and the values that it got wrong.
 pub data VoteOutcome { vote: Vote, revised: List<RevisedField>, wrong: List<WrongValue> }

@@ -79,6 +79,14 @@ spec fn Node.has_written_own_record(self) -> Bool {
   }
 }
 
+pub type ChangeRefusal = is_blank | is_at(Version)
+
+// Returns why the module wouldn't take a change that gives this version, or gives none.
+pub fn Node.change_refusal(self, given: Version?) -> ChangeRefusal? {
+  own = @own_record() else return :is_blank
+  if given is some(version) and version <= own.version { :is_at(own.version) } else { none }
+}
+
 // Issues these values as the `given` version, or else as the next one, and returns that version. It
 // refuses, and returns none, if the module is blank or has already reached the given version.
 pub fn Node.change(edit self, values: Map<Text, Text>, given: Version? = none) -> Version? {
@@ -116,14 +124,9 @@ pub fn Node.change(edit self, values: Map<Text, Text>, given: Version? = none) -
   // It's in the flash before any neighbour can hear of it, so a power cycle can't free its version.
   claim if succeeds and result is not none { @has_written_own_record() }
 
-  var record = copy try @own_record()
-  if given is some(version) {
-    if version <= record.version { return none }
-    record.version = version
-  } else {
-    record.version.revision += 1
-  }
-
+  if @change_refusal(given) is not none { return none }
+  var record = copy @own_record() else panic("a blank module refuses")
+  record.version = given else Version { ..record.version, revision: record.version.revision + 1 }
   for field, value in values { record.fields[field] = value }
   @store.keep(Entry { owner: @part.name, record })
   record.version

@@ -118,7 +118,7 @@ fn Model.follow(edit self, note: Note) {
       revised = @revised(note.name, rebuild.vote.fields)
       outcome = :rebuilt(VoteOutcome { ..rebuild, revised }, version)
     }
-    :refused(action, :is_blank) if @in_use.has(note.name) =>
+    :refused(action, :by_node(:is_blank)) if @in_use.has(note.name) =>
       outcome = :refused(action, :is_provisional)
     else => {}
   }

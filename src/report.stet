@@ -95,12 +95,12 @@ table past_participle(action: Action) -> Str {
 }
 
 table reason(refusal: Refusal) -> Text {
-  :is_off         => "it's off"
-  :is_on          => "it's on"
-  :is_blank       => "it's blank"
-  :is_provisional => "its configuration is provisional"
-  :is_at(version) => "it's already at version {version}"
-  :has_no_copy    => "it has no copy yet"
+  :is_off                   => "it's off"
+  :is_on                    => "it's on"
+  :is_provisional           => "its configuration is provisional"
+  :has_no_copy              => "it has no copy yet"
+  :by_node(:is_blank)       => "it's blank"
+  :by_node(:is_at(version)) => "it's already at version {version}"
 }
 
 fn describe_wait(silent: Set<Text>) -> Text { "waiting for {silent.keys().join(", ")}" }

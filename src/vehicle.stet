@@ -103,10 +103,7 @@ fn refusal(target: Board, action: Action) -> Refusal? {
     :power_on => if target.is_on() and not target.has_planned_cut() { :is_on } else { none }
     _ if not target.is_on() => :is_off
     :set(_, _) if target.provisional() is not none => :is_provisional
-    :set(_, given) => {
-      own = target.held(target.part.name) else return :is_blank
-      if given is some(version) and version <= own.version { :is_at(own.version) } else { none }
-    }
+    :set(_, given) => :by_node(try target.node()?.change_refusal(given))
     :damage(owner, _) if target.held(owner) is none => :has_no_copy
     :damage(_, _) | :power_off | :cut_power(_) => none
   }

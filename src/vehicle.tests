@@ -109,7 +109,7 @@ test "events happen in order of time, and those that can't are refused" {
     :powered_on,
     :refused(:power_on, :is_on),
     :replaced,
-    :refused(change, :is_blank),
+    :refused(change, :by_node(:is_blank)),
   ]
 }
 
