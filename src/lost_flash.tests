@@ -70,7 +70,7 @@ fn finish_beside(edit car: Vehicle, edit intact: Vehicle) -> Text {
     }
   }
 
-  report.describe(car).text catch e { "{e}" }
+  report.conclude(car).text catch e { "{e}" }
 }
 
 test "no module runs on less than it stored, and no run stops for a loss that wasn't one" {
@@ -99,7 +99,7 @@ test "no module runs on less than it stored, and no run stops for a loss that wa
 
   outcome = finish_beside(edit car, edit intact)
   if left == stored {
-    expect outcome == report.describe(intact).text
+    expect outcome == report.conclude(intact).text
   } else if stored.is_empty() {
     expect outcome.starts_with("the journal is damaged")
   } else {

@@ -65,13 +65,13 @@ fn run_scenario(written: Scenario, options: Options) -> Report {
       if not tasks.yield_now() { fail Interrupted {} }
     }
 
-    report.describe(car)
+    report.conclude(car)
   })
 }
 
 fn run_and_report(plan: Scenario, options: Options) -> u8 {
   claim if result == 0 {
-    any report.describe(_) returned outcome { outcome.is_all_right }
+    any report.conclude(_) returned outcome { outcome.is_all_right }
   }
 
   outcome = run_scenario(plan, options) catch e {

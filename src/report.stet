@@ -6,13 +6,13 @@ import ./records { Record }
 import ./right_values { find_wrong }
 import ./scenario { Action }
 import ./vehicle { Vehicle }
+import ./verdict { OwnRecords }
 import ./voting { Backup }
 
-// `is_all_right` says whether every module ended with the right value in each of its fields, and no
-// change that gives a version was skipped.
 pub data Report { text: Text, is_all_right: Bool }
 
-pub fn describe(car: Vehicle) -> Report {
+// Gives a finished run its text and its verdict.
+pub fn conclude(car: Vehicle) -> Report {
   // All is only right if each module's own record, on or off, has its right values and no others.
   claim if succeeds {
     not result.is_all_right or every name, _ in car.boards {
@@ -36,18 +36,22 @@ pub fn describe(car: Vehicle) -> Report {
       or any Board.held(_, owner) returned record { record?.fields != car.right_values.get(owner) }
   }
 
-  var text = "", is_all_right = true
+  // A module that's off has its flash read for this, so that's done just once.
+  var own_records = OwnRecords()
+  for name, fitted in car.boards { own_records[name] = fitted.held(name) }
+  Report { text: describe(car, own_records), is_all_right: verdict.is_all_right(car, own_records) }
+}
+
+fn describe(car: Vehicle, own_records: OwnRecords) -> Text {
+  var text = ""
   for note in car.history {
     text.add("{"{note.time}".pad_start(7)} ms  {note.name} {describe_outcome(note)}\n")
   }
 
   var rows = List<List<Text>>()
   for name, fitted in car.boards {
-    record = fitted.held(name)
-    right = car.right_values[name]
-    if record?.fields != right { is_all_right = false }
     power = if fitted.is_on() { "on" } else { "off" }
-    rows.push([name, power] + describe_state(fitted, record, right))
+    rows.push([name, power] + describe_state(fitted, own_records[name], car.right_values[name]))
   }
 
   if not text.is_empty() { text.add("\n") }
@@ -56,13 +60,12 @@ pub fn describe(car: Vehicle) -> Report {
   for note in car.history {
     if note.skipped_version() is some(version) {
       text.add("Skipped: {note.name} as {version}, at {note.time} ms\n")
-      is_all_right = false
     }
   }
 
   traffic = car.network.traffic
   text.add("Messages: {traffic.sent} sent, {traffic.lost} lost, {traffic.duplicated} duplicated\n")
-  Report { text, is_all_right }
+  text
 }
 
 fn describe_outcome(note: Note) -> Text {

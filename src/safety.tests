@@ -319,7 +319,7 @@ fn expect_repairs_reported(take car: Vehicle) -> Int {
     }
   }
 
-  notes = report.describe(car).text
+  notes = report.conclude(car).text
     .lines()
     .filter(line => line.contains(" ms  "))
     .map(line => copy line.trim())
