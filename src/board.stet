@@ -1,9 +1,9 @@
 // One module's hardware: its power, its flash memory, and the node that runs while it's on.
-import error
 import io
 import system
 import ./flash_log { FlashLog }
 import ./node { Body, Message, Node, Part }
+import ./powered_flash { PoweredFlash }
 import ./records { Record, Version }
 import ./revisions { Adoption, find_revised }
 import ./scenario { CutPoint }
@@ -36,49 +36,9 @@ type Running {
   provisional: Map<Text, Text>? = none,
 }
 
-// A flash memory whose power can fail in the middle of an update. `cut` is set once it has.
-type PoweredFlash { log: FlashLog, planned_cut: CutPoint? = none, cut: CutPoint? = none }
-
-PoweredFlash is Flash {
-  fn write(edit self, entry: Entry) {
-    claim if succeeds { FlashLog.write(_, entry) returned _ }
-
-    if @planned_cut == :before_write { @cut = :before_write }
-    if @cut is not none { fail error.other("the power has failed") }
-    with Flash = edit @log { Flash.write(entry) }
-    @cut = @planned_cut
-  }
-
-  fn compact(edit self, held: Map<Text, Record>) {
-    claim before FlashLog.compact(_, saved) { identical(saved, held) }
-
-    if @cut is none {
-      with Flash = edit @log { Flash.compact(held) }
-    }
-  }
-}
-
-// The log warns when it has to start empty, which is no news for a new part.
-data NoLog {}
-
-NoLog is Log {
-  forward is_enabled
-  fn line(self, _line: LogLine) {}
-  fn record(self, _record: system.LogRecord) {}
-}
-
-fn program_flash(folder: Path, entries: [Entry]) {
-  with Log = NoLog {} {
-    (log, _) = flash_log.open(folder)
-    with Flash = take log {
-      for entry in entries { Flash.write(entry) }
-    }
-  }
-}
-
 // Makes a board that's off, with `entries` in its flash. `folder` mustn't exist yet.
 pub fn Board.new(take part: Part, take folder: Path, entries: [Entry]) -> Board {
-  program_flash(folder, entries)
+  flash_log.create(folder, entries)
   Board { part, folder, left_in_flash: Store.recover(entries) }
 }
 
@@ -147,7 +107,7 @@ pub fn Board.power_on(edit self, now: Int) {
 
   if @is_on() { return }
   (log, store) = @read_flash()
-  @running = Running { node: Node.start(@part, store), flash: PoweredFlash { log }, since: now }
+  @running = Running { node: Node.start(@part, store), flash: PoweredFlash.new(log), since: now }
   @left_in_flash = Store.recover([])
 }
 
@@ -175,7 +135,7 @@ pub fn Board.replace(edit self) {
   io.remove_tree(@folder)
   @part.generation = max(@part.generation, last_issued.generation) + 1
   @left_in_flash = Store.recover([])
-  program_flash(@folder, [])
+  flash_log.create(@folder, [])
 }
 
 // Makes the power fail at the next write, or with none, calls that off. The board has to be on.

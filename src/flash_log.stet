@@ -1,6 +1,7 @@
 // A module's flash memory, as a write-ahead log in a folder of its own.
 import bytes
 import error
+import system
 import server/wal
 import ./records { Record }
 import ./storage { Entry, Flash, Store }
@@ -40,6 +41,25 @@ pub fn open(folder: Path) -> (FlashLog, Store) {
 
   log.set_checkpoint_size(checkpoint_bytes)
   (FlashLog { log }, Store.recover(entries))
+}
+
+// The log warns when it has to start empty, which is no news for a new part.
+data NoLog {}
+
+NoLog is Log {
+  forward is_enabled
+  fn line(self, _line: LogLine) {}
+  fn record(self, _record: system.LogRecord) {}
+}
+
+// Starts the log of a new part, with `entries` in it. `folder` mustn't exist yet.
+pub fn create(folder: Path, entries: [Entry]) {
+  with Log = NoLog {} {
+    (log, _) = open(folder)
+    with Flash = take log {
+      for entry in entries { Flash.write(entry) }
+    }
+  }
 }
 
 // Opens the log, and adds what it holds to `entries`. The claims of `open` start from what this
