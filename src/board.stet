@@ -1,7 +1,7 @@
 // One module's hardware: its power, its flash memory, and the node that runs while it's on.
 import io
-import system
-import ./flash_log { FlashLog }
+import ./flash_log
+import ./lost_flash
 import ./node { Body, Message, Node, Part }
 import ./powered_flash { PoweredFlash }
 import ./records { Record, Version }
@@ -9,14 +9,8 @@ import ./revisions { Adoption, find_revised }
 import ./scenario { CutPoint }
 import ./storage { Entry, Flash, Store }
 
-pub type Board {
-  pub readonly part: Part,
-  folder: Path,
-  running: Running? = none,
-  // What the part has stored, to check what's read back. It's empty while the node holds that.
-  left_in_flash: Store,
-}
-  claim if @running is some(on) { identical(on.node.part, @part) }
+pub type Board { pub readonly part: Part, folder: Path, power: Power }
+  claim if @power is :on(on) { identical(on.node.part, @part) }
 
   // Whatever happens to its flash, a part never has less than it had stored.
   claim every method {
@@ -24,8 +18,14 @@ pub type Board {
   }
 
 spec fn Board.stored(self) -> Store {
-  if @running is some(on) { on.node.store } else { @left_in_flash }
+  match @power {
+    :on(running) => running.node.store
+    :off(stored) => stored
+  }
 }
+
+// While a board is off, `stored` is what its part had stored, to check what's read back.
+type Power = on(Running) | off(stored: Store)
 
 // Powering off drops this, and so all that isn't in the folder. The provisional configuration is
 // kept beside the node and not in it, since the node decides all that's stored and sent.
@@ -39,34 +39,15 @@ type Running {
 // Makes a board that's off, with `entries` in its flash. `folder` mustn't exist yet.
 pub fn Board.new(take part: Part, take folder: Path, entries: [Entry]) -> Board {
   flash_log.create(folder, entries)
-  Board { part, folder, left_in_flash: Store.recover(entries) }
+  Board { part, folder, power: :off(Store.recover(entries)) }
 }
 
-pub data LostFlash { name: Text }
-
-pub LostFlash is Shown {
-  fn text(self) -> LogLine {
-    "the flash memory of {system.unquoted_line(@name)} has lost what it stored"
-  }
-}
-
-// Opens the flash of a board that's off. The log can't tell a lost write from one that was cut
-// short, or a removed folder from a new one, so what it gives back is checked here.
-fn Board.read_flash(self) -> (FlashLog, Store) {
-  (log, store) = flash_log.open(@folder) catch e {
-    if e.cause is :damaged and not @left_in_flash.held.is_empty() {
-      fail LostFlash { name: @part.name }
-    }
-
-    fail e
-  }
-
-  if not store.has_all_of(@left_in_flash) { fail LostFlash { name: @part.name } }
-  (log, store)
+fn Board.running(self) -> read Running? {
+  if @power is :on(running) { running } else { none }
 }
 
 // Returns none while the board is off.
-pub fn Board.node(self) -> read Node? { @running?.node }
+pub fn Board.node(self) -> read Node? { @running()?.node }
 
 // Returns the board's record of `owner`, which is read from its flash if it's off.
 pub fn Board.held(self, owner: Text) -> Record? {
@@ -75,15 +56,16 @@ pub fn Board.held(self, owner: Text) -> Record? {
     result is some(found) and (found == stored or found.version > stored.version)
   }
 
-  if @node() is some(running) { return running.store.held.get(owner) }
-  (_, store) = @read_flash()
-  store.held.get(owner)
+  match @power {
+    :on(running) => running.node.store.held.get(owner)
+    :off(stored) => lost_flash.open_checked(@part.name, @folder, stored).1.held.get(owner)
+  }
 }
 
-pub fn Board.is_on(self) -> Bool { @running is not none }
+pub fn Board.is_on(self) -> Bool { @power is :on(_) }
 
 // Returns the values of the provisional configuration that the board is running on, if any.
-pub fn Board.provisional(self) -> read Map<Text, Text>? { @running?.provisional }
+pub fn Board.provisional(self) -> read Map<Text, Text>? { @running()?.provisional }
 
 pub fn Board.power_on(edit self, now: Int) {
   claim before flash_log.open(folder) { identical(folder, old @folder) }
@@ -93,34 +75,40 @@ pub fn Board.power_on(edit self, now: Int) {
   }
 
   // The wait starts again, with no provisional configuration.
-  claim if succeeds and old @running is none {
-    @running is some(started) and started.since == now and started.provisional is none
+  claim if succeeds and old @power is :off(_) {
+    @power is :on(started) and started.since == now and started.provisional is none
   }
 
   // It runs on each record that it had stored, or a newer one. So no repair is undone either.
   claim if succeeds {
-    @running is some(started) and every owner, record in (old self).stored().held {
+    @power is :on(started) and every owner, record in (old self).stored().held {
       started.node.store.held.get(owner) == record
         or started.node.store.has_newer_than(owner, record.version)
     }
   }
 
-  if @is_on() { return }
-  (log, store) = @read_flash()
-  @running = Running { node: Node.start(@part, store), flash: PoweredFlash.new(log), since: now }
-  @left_in_flash = Store.recover([])
+  :off(stored) = @power else return
+  (log, store) = lost_flash.open_checked(@part.name, @folder, stored)
+  @power = :on(Running { node: Node.start(@part, store), flash: PoweredFlash.new(log), since: now })
 }
 
 pub fn Board.power_off(edit self) {
-  claim @running is none and identical(@stored(), (old self).stored())
+  claim @power is :off(_) and identical(@stored(), (old self).stored())
 
-  if @running.take() is some(running) { @left_in_flash = running.node.store }
+  // The store is moved out of the node, since it may be large.
+  @power = match replace(edit @power, :off(Store.empty())) {
+    :on(running) => :off(running.node.store)
+    :off(stored) => :off(stored)
+  }
 }
 
 // Swaps the part for a blank one, which is off. A change may have taken the old part's record into
 // a later generation than its own, and the new part's versions have to be above that too.
 pub fn Board.replace(edit self) {
-  claim if succeeds { @part.generation > old @part.generation and @running is none }
+  claim if succeeds {
+    @part.generation > old @part.generation and @power is :off(_)
+  }
+
   claim identical(@part, Part { ..old @part, generation: @part.generation })
   claim if succeeds {
     any Board.held(fitted, owner) returned own {
@@ -134,32 +122,31 @@ pub fn Board.replace(edit self) {
   @power_off()
   io.remove_tree(@folder)
   @part.generation = max(@part.generation, last_issued.generation) + 1
-  @left_in_flash = Store.recover([])
+  @power = :off(Store.empty())
   flash_log.create(@folder, [])
 }
 
 // Makes the power fail at the next write, or with none, calls that off. The board has to be on.
 pub fn Board.plan_cut(edit self, point: CutPoint?) {
-  edit running = @running else panic("the board is on")
+  :on(running) = edit @power else panic("the board is on")
   running.flash.planned_cut = point
 }
 
-pub fn Board.has_planned_cut(self) -> Bool { @running?.flash.planned_cut is not none }
+pub fn Board.has_planned_cut(self) -> Bool { @running()?.flash.planned_cut is not none }
 
 // Takes a provisional configuration if one is due, or brings it up to date with the answers so far.
 // If that changes what the board is running on, it returns the vote and the fields that it revised.
 pub fn Board.vote_provisionally(edit self, now: Int, patience: u32) -> Adoption? uses nothing {
   // Only the provisional configuration changes, and so nothing that the node stores or sends.
-  claim identical(self, Board { ..old self, running: @running })
-  claim if old @running is some(earlier) {
-    @running is some(later)
-      and identical(later, Running { ..earlier, provisional: later.provisional })
+  claim identical(self, Board { ..old self, power: @power })
+  claim if old @power is :on(earlier) {
+    @power is :on(later) and identical(later, Running { ..earlier, provisional: later.provisional })
   } else {
-    @running is none
+    identical(@power, old @power)
   }
 
   // It's just what the node votes for, once the patience is over and not before.
-  claim if old @running is some(earlier) and @running is some(later) {
+  claim if old @power is :on(earlier) and @power is :on(later) {
     if now >= earlier.since + patience and earlier.node.provisional_vote() is some(vote) {
       later.provisional == vote.fields
     } else {
@@ -168,10 +155,10 @@ pub fn Board.vote_provisionally(edit self, now: Int, patience: u32) -> Adoption?
   }
 
   // Each change is returned for the report, and nothing else is.
-  claim (result is none) == (@running?.provisional == (old @running)?.provisional)
-  claim if result is some(adopted) { @running?.provisional == adopted.vote.fields }
+  claim (result is none) == (@running()?.provisional == (old self).running()?.provisional)
+  claim if result is some(adopted) { @running()?.provisional == adopted.vote.fields }
 
-  edit running = @running else return none
+  :on(running) = edit @power else return none
   if now - running.since < patience { return none }
   vote = try running.node.provisional_vote()
   if running.provisional == vote.fields { return none }
@@ -195,7 +182,7 @@ pub type Input = change(values: Map<Text, Text>, version: Version?) | message(Me
 pub fn Board.react(edit self, input: Input) -> Reaction {
   // A reply is always the node's own, and none gets out once the power has failed.
   claim if succeeds and result.reply is some(body) {
-    @running is not none and any Node.receive(_, _) returned reply { reply == body }
+    @power is :on(_) and any Node.receive(_, _) returned reply { reply == body }
   }
 
   // A change that's stored has just the version that it gives.
@@ -208,7 +195,7 @@ pub fn Board.react(edit self, input: Input) -> Reaction {
   }
 
   // One that gives a version above the module's own is stored, unless the power fails.
-  claim if succeeds and input is :change(_, some(given)) and old @running is some(earlier) {
+  claim if succeeds and input is :change(_, some(given)) and old @power is :on(earlier) {
     if earlier.node.own_record() is some(own) and own.version < given {
       result.new_version == given or result.cut is not none
     }
@@ -222,13 +209,13 @@ pub fn Board.react(edit self, input: Input) -> Reaction {
   // No input alters a provisional configuration, except that a rebuild or a cut ends it.
   claim if succeeds {
     if result.rebuild is none and result.cut is none {
-      @running?.provisional == (old @running)?.provisional
+      @running()?.provisional == (old self).running()?.provisional
     } else {
-      @running?.provisional is none
+      @running()?.provisional is none
     }
   }
 
-  edit running = @running else return Reaction {}
+  :on(running) = edit @power else return Reaction {}
   var reaction = Reaction {}
   with Flash = edit running.flash {
     run_node(edit running.node, edit running.provisional, input, edit reaction)

@@ -20,6 +20,8 @@ pub port Flash {
 // `held` has a record for each owner: the module's own, and its copies of its neighbours'.
 pub type Store { pub readonly held: Map<Text, Record> }
 
+pub fn Store.empty() -> Store { Store { held: Map() } }
+
 pub spec fn Store.has_at_least(self, owner: Text, version: Version) -> Bool {
   @held.get(owner) is some(record) and record.version >= version
 }
