@@ -4,8 +4,9 @@ import ./flash_log
 import ./lost_flash
 import ./node { Body, Message, Node, Part }
 import ./powered_flash { PoweredFlash }
+import ./provisional { Provisional }
 import ./records { Record, Version }
-import ./revisions { Adoption, find_revised }
+import ./revisions { Adoption }
 import ./scenario { CutPoint }
 import ./storage { Entry, Flash, Store }
 
@@ -27,14 +28,8 @@ spec fn Board.stored(self) -> Store {
 // While a board is off, `stored` is what its part had stored, to check what's read back.
 type Power = on(Running) | off(stored: Store)
 
-// Powering off drops this, and so all that isn't in the folder. The provisional configuration is
-// kept beside the node and not in it, since the node decides all that's stored and sent.
-type Running {
-  node: Node,
-  flash: PoweredFlash,
-  since: Int,  // when it was powered on, in milliseconds
-  provisional: Map<Text, Text>? = none,
-}
+// Powering off drops this, and so all that isn't in the folder.
+type Running { node: Node, flash: PoweredFlash, provisional: Provisional }
 
 // Makes a board that's off, with `entries` in its flash. `folder` mustn't exist yet.
 pub fn Board.new(take part: Part, take folder: Path, entries: [Entry]) -> Board {
@@ -65,7 +60,7 @@ pub fn Board.held(self, owner: Text) -> Record? {
 pub fn Board.is_on(self) -> Bool { @power is :on(_) }
 
 // Returns the values of the provisional configuration that the board is running on, if any.
-pub fn Board.provisional(self) -> read Map<Text, Text>? { @running()?.provisional }
+pub fn Board.provisional(self) -> read Map<Text, Text>? { @running()?.provisional.values }
 
 pub fn Board.power_on(edit self, now: Int) {
   claim before flash_log.open(folder) { identical(folder, old @folder) }
@@ -76,7 +71,9 @@ pub fn Board.power_on(edit self, now: Int) {
 
   // The wait starts again, with no provisional configuration.
   claim if succeeds and old @power is :off(_) {
-    @power is :on(started) and started.since == now and started.provisional is none
+    @power is :on(started)
+      and started.provisional.since == now
+      and started.provisional.values is none
   }
 
   // It runs on each record that it had stored, or a newer one. So no repair is undone either.
@@ -89,7 +86,11 @@ pub fn Board.power_on(edit self, now: Int) {
 
   :off(stored) = @power else return
   (log, store) = lost_flash.open_checked(@part.name, @folder, stored)
-  @power = :on(Running { node: Node.start(@part, store), flash: PoweredFlash.new(log), since: now })
+  @power = :on(Running {
+    node: Node.start(@part, store),
+    flash: PoweredFlash.new(log),
+    provisional: Provisional.new(now),
+  })
 }
 
 pub fn Board.power_off(edit self) {
@@ -140,31 +141,30 @@ pub fn Board.vote_provisionally(edit self, now: Int, patience: u32) -> Adoption?
   // Only the provisional configuration changes, and so nothing that the node stores or sends.
   claim identical(self, Board { ..old self, power: @power })
   claim if old @power is :on(earlier) {
-    @power is :on(later) and identical(later, Running { ..earlier, provisional: later.provisional })
+    @power is :on(later)
+      and identical(later, Running { ..earlier, provisional: later.provisional })
+      and later.provisional.since == earlier.provisional.since
   } else {
     identical(@power, old @power)
   }
 
   // It's just what the node votes for, once the patience is over and not before.
   claim if old @power is :on(earlier) and @power is :on(later) {
-    if now >= earlier.since + patience and earlier.node.provisional_vote() is some(vote) {
-      later.provisional == vote.fields
+    if now >= earlier.provisional.since + patience
+        and earlier.node.provisional_vote() is some(vote) {
+      later.provisional.values == vote.fields
     } else {
-      later.provisional == earlier.provisional
+      later.provisional.values == earlier.provisional.values
     }
   }
 
   // Each change is returned for the report, and nothing else is.
-  claim (result is none) == (@running()?.provisional == (old self).running()?.provisional)
-  claim if result is some(adopted) { @running()?.provisional == adopted.vote.fields }
+  claim (result is none)
+    == (@running()?.provisional.values == (old self).running()?.provisional.values)
+  claim if result is some(adopted) { @running()?.provisional.values == adopted.vote.fields }
 
   :on(running) = edit @power else return none
-  if now - running.since < patience { return none }
-  vote = try running.node.provisional_vote()
-  if running.provisional == vote.fields { return none }
-  revised = find_revised(@part.field_names, running.provisional, vote.fields)
-  running.provisional = vote.fields
-  Adoption { vote, revised }
+  running.provisional.update(running.node, now, patience)
 }
 
 // What came of an input. If the power failed meanwhile, this has just what reached the flash.
@@ -209,9 +209,9 @@ pub fn Board.react(edit self, input: Input) -> Reaction {
   // No input alters a provisional configuration, except that a rebuild or a cut ends it.
   claim if succeeds {
     if result.rebuild is none and result.cut is none {
-      @running()?.provisional == (old self).running()?.provisional
+      @running()?.provisional.values == (old self).running()?.provisional.values
     } else {
-      @running()?.provisional is none
+      @running()?.provisional.values is none
     }
   }
 
@@ -232,12 +232,7 @@ pub fn Board.react(edit self, input: Input) -> Reaction {
   reaction
 }
 
-fn run_node(
-  edit node: Node,
-  edit provisional: Map<Text, Text>?,
-  input: Input,
-  edit reaction: Reaction,
-) {
+fn run_node(edit node: Node, edit provisional: Provisional, input: Input, edit reaction: Reaction) {
   match input {
     :change(values, version) => reaction.new_version = node.change(values, version)
     :message(message) => {
@@ -247,10 +242,7 @@ fn run_node(
         reaction.overwritten = disputed
       }
 
-      vote = node.rebuild_if_ready() else return
-      revised = find_revised(node.part.field_names, provisional, vote.fields)
-      reaction.rebuild = Adoption { vote, revised }
-      provisional = none
+      if node.rebuild_if_ready() is some(vote) { reaction.rebuild = provisional.end(node, vote) }
     }
   }
 }

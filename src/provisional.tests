@@ -10,7 +10,7 @@ import ./revisions { RevisedField }
 import ./right_values { WrongValue }
 import ./scenario { Scenario }
 import ./vehicle { Vehicle }
-import ./voting { Backup, Vote }
+import ./voting { Backup }
 
 with Fs, Disk, FileInfo, FileControl = FakeDisk.new(), Log = FakeLog.new()
 
