@@ -6,6 +6,7 @@ import ./node { Body, Message, Node, Part }
 import ./powered_flash { PoweredFlash }
 import ./provisional { Provisional }
 import ./records { Record, Version }
+import ./repairs { find_repair }
 import ./revisions { Adoption }
 import ./scenario { CutPoint }
 import ./storage { Entry, Flash, Store }
@@ -171,7 +172,7 @@ pub fn Board.vote_provisionally(edit self, now: Int, patience: u32) -> Adoption?
 pub data Reaction {
   reply: Body? = none,
   new_version: Version? = none,
-  overwritten: Version? = none,  // of a copy that gave way to a different record of that version
+  repaired: Version? = none,  // that of the module's copy of the sender
   rebuild: Adoption? = none,
   cut: CutPoint? = none,
 }
@@ -236,26 +237,13 @@ fn run_node(edit node: Node, edit provisional: Provisional, input: Input, edit r
   match input {
     :change(values, version) => reaction.new_version = node.change(values, version)
     :message(message) => {
-      disputed = disputed_version(node, message)
+      // A repair has to be found while the damaged copy is still there. The node may ignore the
+      // message, so it only counts once it's acknowledged, which means that it's stored.
+      repair = find_repair(node, message)
       reaction.reply = node.receive(message)
-      if disputed is not none and disputed_version(node, message) is none {
-        reaction.overwritten = disputed
-      }
+      if reaction.reply is some(:ack(_)) { reaction.repaired = repair }
 
       if node.rebuild_if_ready() is some(vote) { reaction.rebuild = provisional.end(node, vote) }
     }
   }
-}
-
-// Returns the version of the node's copy of the sender, if the message has that version too but
-// other values.
-fn disputed_version(node: Node, message: Message) -> Version? {
-  sent = match message.body {
-    :update(record) => record
-    :offer(offer) => try offer.own_record
-    :ack(_) | :request(_) => return none
-  }
-
-  held = try node.store.held.get(message.from)
-  if held.version == sent.version and held != sent { held.version } else { none }
 }

@@ -1,4 +1,5 @@
 import system { FakeDisk, FakeLog }
+import ./node { Offer }
 import ./samples { record, version }
 
 with Fs, Disk, FileInfo, FileControl = FakeDisk.new(), Log = FakeLog.new()
@@ -37,4 +38,26 @@ test "a board doesn't come on if its flash has lost just a repair, which took no
   expect door.power_on(1) fails e
     and "{e}" == "the flash memory of tür \"1\" has lost what it stored"
   expect not door.is_on()
+}
+
+// The part is of generation 2, and ignores a late answer to its predecessor.
+test "an answer only counts as a repair if the board stores its record" {
+  part = Part {
+    name: "door",
+    generation: 2,
+    field_names: ["x"],
+    neighbours: Set.of(["body", "dash"]),
+  }
+
+  var door = Board.new(part, "door", [Entry { owner: "body", record: record(1, 1, "roof=bad") }])
+  door.power_on(0)
+  offer = Offer { generation: 1, backup: none, own_record: record(1, 1, "roof=fixed") }
+  late = Message { from: "body", to: "door", body: :offer(offer) }
+  expect door.react(:message(late)).repaired is none
+  expect door.held("body") == record(1, 1, "roof=bad")
+
+  current = Message { ..late, body: :offer(Offer { ..offer, generation: 2 }) }
+  expect door.react(:message(current)).repaired == version(1, 1)
+  expect door.held("body") == record(1, 1, "roof=fixed")
+  expect door.react(:message(current)).repaired is none
 }

@@ -187,7 +187,7 @@ fn Vehicle.deliver(edit self, message: Message) {
   name = message.to
   reaction = @boards[name].react(:message(message))
   @send_reply(message, reaction)
-  if reaction.overwritten is some(version) { @note(name, :repaired(message.from, version)) }
+  if reaction.repaired is some(version) { @note(name, :repaired(message.from, version)) }
   if @patience is not none and message.body is :offer(_) { @schedule_vote(name, @now) }
   @note_rebuild_and_cut(name, reaction)
 }
