@@ -38,7 +38,18 @@ pub fn conclude(car: Vehicle) -> Report {
 
   // A module that's off has its flash read for this, so that's done just once.
   var own_records = OwnRecords()
-  for name, fitted in car.boards { own_records[name] = fitted.held(name) }
+  for name, fitted in car.boards {
+    invariant every done, _ in car.boards { _rest.has(done) or own_records.has(done) }
+    invariant every done, kept in own_records {
+      car.boards.has(done)
+        and any Board.held(read_from, owner) returned record {
+          identical(read_from, car.boards[done]) and owner == done and identical(record, kept)
+        }
+    }
+
+    own_records[name] = fitted.held(name)
+  }
+
   Report { text: describe(car, own_records), is_all_right: verdict.is_all_right(car, own_records) }
 }
 
