@@ -51,12 +51,10 @@ pub fn Vehicle.new(
       neighbours: design.neighbours,
     }
 
+    // All the parts are of one generation, so the copies have this part's first version too.
     entries = (design.neighbours.keys() + [name]).map(owner => Entry {
       owner,
-      record: Record {
-        version: Version { generation: 1, revision: 1 },
-        fields: plan.modules[owner].fields,
-      },
+      record: Record { version: part.first_version(), fields: plan.modules[owner].fields },
     })
 
     var fitted = Board.new(part, "{folder}/{boards.size}", entries)
