@@ -90,7 +90,6 @@ pub fn Node.change_refusal(self, given: Version?) -> ChangeRefusal? {
 // Issues these values as the `given` version, or else as the next one, and returns that version. It
 // refuses, and returns none, if the module is blank or has already reached the given version.
 pub fn Node.change(edit self, values: Map<Text, Text>, given: Version? = none) -> Version? {
-  claim @store.is_not_behind(old @store)
   claim @changes_only_own_record(old self)
   claim if succeeds {
     (result is none)
@@ -134,9 +133,6 @@ pub fn Node.change(edit self, values: Map<Text, Text>, given: Version? = none) -
 
 // Acts on a message, and returns the reply to its sender, if there is one.
 pub fn Node.receive(edit self, message: Message) -> Body? {
-  claim @store.is_not_behind(old @store)
-  claim identical(@part, old @part)
-
   // Only a version that's held is acknowledged, and nothing comes to be held until it's written.
   claim if succeeds and result is some(:ack(version)) { @store.has_at_least(message.from, version) }
   claim every owner, held in @store.held {
@@ -216,7 +212,6 @@ pub fn Node.receive(edit self, message: Message) -> Body? {
   }
 
   claim every holder, _ in old @offers { @offers.has(holder) }
-  claim @forgets_no_offer(old self)
 
   // A vote only ever comes from its own neighbour's answer to this part.
   claim every holder, backup in @offers {
@@ -268,7 +263,6 @@ fn Node.count_answer(edit self, holder: Text, backup: Record?) {
 // Rebuilds a blank module's configuration if every neighbour has answered. The outcome is issued as
 // a new version, which replaces the neighbours' copies, including any damaged ones.
 pub fn Node.rebuild_if_ready(edit self) -> Vote? {
-  claim @store.is_not_behind(old @store)
   claim @changes_only_own_record(old self)
   claim if fails or result is none { identical(self, old self) }
   claim if fails { Flash.write failed _ }

@@ -60,11 +60,9 @@ pub spec fn is_last_of_its_version(entries: [Entry], owner: Text, record: Record
 // Makes the store that a module starts with, from the entries in its flash.
 pub fn Store.recover(entries: [Entry]) -> Store {
   claim every entry in entries { result.has_at_least(entry.owner, entry.record.version) }
-  claim every owner, record in result.held {
-    any entry in entries { entry.owner == owner and entry.record == record }
-  }
 
-  // A repair isn't undone, and a failed write doesn't displace the one that followed it.
+  // Each record is one of the entries, whole. A repair isn't undone, and a failed write doesn't
+  // displace the one that followed it.
   claim every owner, record in result.held { is_last_of_its_version(entries, owner, record) }
 
   var held = Map<Text, Record>()
