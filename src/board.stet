@@ -177,7 +177,7 @@ pub data Reaction {
   cut: CutPoint? = none,
 }
 
-pub type Input = change(values: Map<Text, Text>, version: Version?) | message(Message)
+pub type Input = change(values: Map<Text, Text>, version: Version?) | message(read Message)
 
 // A board that's off does nothing.
 pub fn Board.react(edit self, input: Input) -> Reaction {

@@ -4,7 +4,7 @@ import sorted { SortedSet }
 import ./board { Board, Reaction }
 import ./history { Note, Outcome, Refusal, VoteOutcome }
 import ./network { Conditions, Network }
-import ./node { Message, Part }
+import ./node { Body, Message, Part }
 import ./records { Record, Version }
 import ./revisions { Adoption }
 import ./right_values { find_wrong }
@@ -174,8 +174,8 @@ fn Vehicle.damage(edit self, name: Text, owner: Text, values: Map<Text, Text>) {
   @note_and_send(name, :damaged(owner, record.version))
 
   garbled = Message { from: owner, to: name, body: :update(record) }
-  reaction = @boards[name].react(:message(garbled))
-  @send_reply(garbled, reaction)
+  var reaction = @boards[name].react(:message(garbled))
+  @send_reply(garbled, reaction.reply.take())
   @note_rebuild_and_cut(name, reaction)
 }
 
@@ -183,20 +183,20 @@ fn Vehicle.deliver(edit self, message: Message) {
   claim if succeeds { @has_noted_each_rebuild(message.to) }
 
   name = message.to
-  reaction = @boards[name].react(:message(message))
-  @send_reply(message, reaction)
+  var reaction = @boards[name].react(:message(message))
+  @send_reply(message, reaction.reply.take())
   if reaction.repaired is some(version) { @note(name, :repaired(message.from, version)) }
   if @patience is not none and message.body is :offer(_) { @schedule_vote(name, @now) }
   @note_rebuild_and_cut(name, reaction)
 }
 
-fn Vehicle.send_reply(edit self, message: Message, reaction: Reaction) {
-  body = reaction.reply else return
+fn Vehicle.send_reply(edit self, message: Message, take reply: Body?) {
+  body = reply else return
   @network.send(@now, Message { from: message.to, to: message.from, body })
 }
 
 // These come after all else that an input brings, and a cut comes last.
-fn Vehicle.note_rebuild_and_cut(edit self, name: Text, reaction: Reaction) {
+fn Vehicle.note_rebuild_and_cut(edit self, name: Text, take reaction: Reaction) {
   if reaction.rebuild is some(adopted) {
     @note_and_send(name, :rebuilt(@judge(name, adopted), @boards[name].part.first_version()))
   }
@@ -230,7 +230,7 @@ fn Vehicle.note_and_send(edit self, name: Text, take outcome: Outcome) {
   if @next_resend is none { @schedule_resend() }
 }
 
-fn Vehicle.judge(self, name: Text, adopted: Adoption) -> VoteOutcome {
+fn Vehicle.judge(self, name: Text, take adopted: Adoption) -> VoteOutcome {
   wrong = find_wrong(adopted.vote.fields, @right_values[name])
   VoteOutcome { vote: adopted.vote, revised: adopted.revised, wrong }
 }
