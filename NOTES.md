@@ -17,8 +17,6 @@
 ### Scenarios and runs
 - A carriage return inside a line is reported ahead of anything else that's wrong with that line. A `#` after one counts as a word, and spaces and tabs don't.
 - A version's numbers may have leading zeros, so `1.07` is 1.7. Only a version that's written in a line is limited to 4294967295: a plain `set` or a replacement counts on past it.
-- A vehicle starts as it leaves the factory: every module is on, at version 1.1, with every backup in place.
-- An event that can't happen, such as a change to a module that's off, blank or provisional, is noted in the report and skipped. Events with the same time happen in the order that they're written in.
 - A change to a version that's been reached is skipped even if it only repeats the module's values. If the module is also off, blank or provisional, that's the reason that's noted. A skipped change leaves a planned cut for the next write.
 - A run ends when its events are over, no module has anything left to send to one that's on, and no provisional configuration is still due.
 
@@ -30,7 +28,7 @@
 
 ### Rebuilds
 - A blank module knows its fields' names and its neighbours. If no neighbour has a copy, it rebuilds with every field undecided.
-- If a neighbour answers a blank module more than once, its vote is the newest copy in any of its answers, even if it has been replaced since.
+- If a neighbour answers a blank module more than once, its vote is the newest copy in any of its answers, even if it has been replaced since. A late answer to the module's predecessor doesn't count.
 - A lone newest copy decides alone, even if it's damaged and older copies agree against it. A copy that has no value for a field still counts toward the total in that field's vote.
 - A rebuilt configuration replaces the neighbours' copies, so the values that they disagreed on are then only in the report. An undecided field has no value until it's set, and later rebuilds report it as undecided too.
 - A replaced part's last update may reach a neighbour after that neighbour has answered the blank module. It's stored and acknowledged, and then lost when the rebuild's higher version overwrites it. No version goes back, but the values do, and are reported as wrong.
